@@ -1,0 +1,15 @@
+# Notes
+
+## Open questions about the spec
+- **Who "tipped" a node?** It could be the neighbors that switched last, or all whose weight counted. Both are reported: `tipped_by` has those from the round just before, and `helped_by` the earlier ones.
+- **May a weight be negative?** Then adding a starter could shrink the outcome, which the spec rules out, so it's refused.
+- **May a target be its own starter?** Yes, unless the caller limits the starters to a list of candidates.
+- **How small is "small"?** No member of a proposed set can be dropped, but a different, smaller set may exist. Finding the smallest is NP-hard.
+
+## Rules that must always hold
+1. A node switches in the first round when the weight from its already switched neighbors meets its threshold, and never sooner or later.
+2. I'm told exactly who tipped each node, and exactly how far short the others fell.
+3. Adding a starter never shrinks the outcome.
+4. The order of my input never matters.
+5. A proposed starting set reaches every target, and I'm only refused one when none exists.
+6. A proposed starting set fails without any one of its members.
