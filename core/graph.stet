@@ -1,0 +1,30 @@
+// A network whose nodes are numbered from 0. The algorithms work on this, and never see names.
+
+pub type Weight = Int where it >= 0
+
+pub data Link { from: Size, to: Size, weight: Weight }
+
+pub Link is Ordered
+
+pub type Graph {
+  pub readonly thresholds: List<Int>,
+  pub readonly outgoing: List<List<Link>>,
+  pub readonly incoming: List<List<Link>>,
+}
+
+pub fn Graph.new(take thresholds: List<Int>, take links: List<Link>) -> Graph {
+  require every link in links { link.from < thresholds.size and link.to < thresholds.size }
+
+  // With the links sorted, nothing that reads the graph can depend on the order that they came in.
+  links.sort()
+  var outgoing = List.filled(thresholds.size, List<Link>())
+  var incoming = List.filled(thresholds.size, List<Link>())
+  for link in links {
+    outgoing[link.from].push(link)
+    incoming[link.to].push(link)
+  }
+
+  Graph { thresholds, outgoing, incoming }
+}
+
+pub fn Graph.size(self) -> Size { @thresholds.size }
