@@ -4,6 +4,7 @@
 pub module
 
 import ./core/graph { Graph, Link }
+import ./core/spread { switch_rounds }
 
 // A node switches once the weight from its switched neighbors is at least its threshold. Its name
 // can be of any type that sorts and can be a Map's key, such as Text or Int.
@@ -48,6 +49,34 @@ pub fn Network.new(nodes: [Node<Name>], edges: [Edge<Name>]) -> Network<Name> fa
 
   graph = Graph(distinct.map(node => node.threshold), links_for(edges, numbers))
   Network { names, numbers, graph }
+}
+
+// How far a change spread.
+pub data Outcome<Name: Key + Owned> {
+  // Who switched in each round, in order of name. Round 0 is the starters, and is the only one that
+  // can be empty.
+  rounds: List<List<Name>>,
+}
+
+// Switches the starters, and follows the change until it stops. A starter may be listed twice.
+pub fn Network.spread(self, starters: [Name]) -> Outcome<Name> fails Problem<Name> {
+  var rounds: List<List<Name>> = [[]]
+  for number, switched_in in switch_rounds(@graph, @numbers_of(starters)) {
+    round = switched_in else continue
+    rounds.grow_to(round + 1, [])
+    rounds[round].push(@names[number])
+  }
+
+  Outcome { rounds }
+}
+
+// Returns the numbers of these nodes, in order and without repeats.
+fn Network.numbers_of(self, names: [Name]) -> List<Size> fails Problem<Name> {
+  if names.filter(name => not @numbers.has(name)).min() is some(name) { fail :unknown_node(name) }
+  var numbers = names.map(name => @numbers[name])
+  numbers.sort()
+  numbers.dedup()
+  numbers
 }
 
 // Returns each node once, in order of name.

@@ -28,3 +28,13 @@ pub fn Graph.new(take thresholds: List<Int>, take links: List<Link>) -> Graph {
 }
 
 pub fn Graph.size(self) -> Size { @thresholds.size }
+
+// The nodes whose thresholds are met before anyone has switched.
+pub fn Graph.eager_nodes(self) -> List<Size> {
+  var eager = List<Size>()
+  for node, threshold in @thresholds {
+    if threshold <= 0 { eager.push(node) }
+  }
+
+  eager
+}

@@ -1,0 +1,54 @@
+// A slow and obvious cascade, written from the words of the spec, and random networks to try it on.
+
+import random
+
+import cascades { Edge, Network, Node }
+
+pub data Sample { nodes: List<Node<Int>>, edges: List<Edge<Int>> }
+
+// A network of up to `max_size` nodes. Its numbers are small, so that ties are common, and it has
+// loops, repeated edges, weights of 0 and thresholds that need no weight.
+pub fn Sample.draw(edit rng: random.Rng, max_size: Size) -> Sample {
+  size = rng.between(1, max_size)
+  nodes = List.filled_by(size, i => Node {
+    name: 7 * i - 20,
+    threshold: if rng.below(12) == 0 { -rng.below(2) } else { rng.between(1, 4) },
+  })
+
+  edges = List.filled_by(rng.below(4 * size), _ => Edge {
+    from: nodes[rng.below(size)].name,
+    to: nodes[rng.below(size)].name,
+    weight: rng.below(4),
+  })
+
+  Sample { nodes, edges }
+}
+
+pub fn Sample.network(self) -> Network<Int> { Network(@nodes, @edges) }
+
+pub fn Sample.names(self) -> List<Int> { @nodes.map(node => node.name) }
+
+// Each name has about `percent` chances in 100 of being there, and a few are there twice.
+pub fn Sample.some_names(self, edit rng: random.Rng, percent: Int) -> List<Int> {
+  var names = @names().filter(_ => rng.below(100) < percent)
+  names.append(names.filter(_ => rng.below(8) == 0))
+  rng.shuffle(edit names)
+  names
+}
+
+pub fn Sample.weight_from(self, sources: [Int], name: Int) -> Int {
+  @edges.filter(edge => edge.to == name and sources.has(edge.from)).sum(edge => edge.weight)
+}
+
+pub fn Sample.rounds(self, starters: [Int]) -> List<List<Int>> {
+  var rounds: List<List<Int>> = [@names().filter(name => starters.has(name))]
+  loop {
+    switched = rounds.flatten()
+    next = @nodes.filter(node => {
+      not switched.has(node.name) and @weight_from(switched, node.name) >= node.threshold
+    })
+
+    if next.is_empty() { return rounds }
+    rounds.push(next.map(node => node.name))
+  }
+}
