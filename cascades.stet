@@ -4,7 +4,7 @@
 pub module
 
 import ./core/graph { Graph, Link }
-import ./core/spread { switch_rounds }
+import ./core/spread { shortfall, supporters, switch_rounds }
 
 // A node switches once the weight from its switched neighbors is at least its threshold. Its name
 // can be of any type that sorts and can be a Map's key, such as Text or Int.
@@ -56,19 +56,46 @@ pub data Outcome<Name: Key + Owned> {
   // Who switched in each round, in order of name. Round 0 is the starters, and is the only one that
   // can be empty.
   rounds: List<List<Name>>,
+  // What became of every node, in order of name.
+  fates: Map<Name, Fate<Name>>,
 }
+
+// A node that fell short holds how much more weight it needed, which is at least 1.
+pub type Fate<Name: Owned> = started | switched(Switch<Name>) | fell_short(Int)
+
+// When a node switched, and whose weight counted. `tipped_by` has the neighbors that switched in
+// the round just before, and `helped_by` has the earlier ones, which weren't enough by themselves.
+// Both are in order of name, and leave out a neighbor whose weight is 0.
+pub data Switch<Name: Owned> { round: Size, tipped_by: List<Name>, helped_by: List<Name> }
 
 // Switches the starters, and follows the change until it stops. A starter may be listed twice.
 pub fn Network.spread(self, starters: [Name]) -> Outcome<Name> fails Problem<Name> {
-  var rounds: List<List<Name>> = [[]]
-  for number, switched_in in switch_rounds(@graph, @numbers_of(starters)) {
-    round = switched_in else continue
-    rounds.grow_to(round + 1, [])
-    rounds[round].push(@names[number])
+  switched_in = switch_rounds(@graph, @numbers_of(starters))
+  var outcome = Outcome<Name> { rounds: [[]], fates: Map() }
+  for number, name in @names {
+    outcome.fates[name] = @fate_of(number, switched_in)
+    if switched_in[number] is some(round) {
+      outcome.rounds.grow_to(round + 1, [])
+      outcome.rounds[round].push(name)
+    }
   }
 
-  Outcome { rounds }
+  outcome
 }
+
+fn Network.fate_of(self, number: Size, switched_in: [Size?]) -> Fate<Name> {
+  match switched_in[number] {
+    none => :fell_short(shortfall(@graph, switched_in, number))
+    some(0) => :started
+    some(round) => :switched(Switch {
+      round,
+      tipped_by: @names_of(supporters(@graph, switched_in, number, round - 1, round)),
+      helped_by: @names_of(supporters(@graph, switched_in, number, 0, round - 1)),
+    })
+  }
+}
+
+fn Network.names_of(self, numbers: [Size]) -> List<Name> { numbers.map(number => @names[number]) }
 
 // Returns the numbers of these nodes, in order and without repeats.
 fn Network.numbers_of(self, names: [Name]) -> List<Size> fails Problem<Name> {

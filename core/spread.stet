@@ -19,3 +19,25 @@ pub fn switch_rounds(graph: Graph, starters: [Size]) -> List<Size?> {
     round += 1
   }
 }
+
+// Returns the nodes that give this one some weight, and switched in `first` or later but before
+// `end`. They're in order, with no repeats.
+pub fn supporters(graph: Graph, rounds: [Size?], node: Size, first: Int, end: Int) -> List<Size> {
+  var found = List<Size>()
+  for link in graph.incoming[node] {
+    is_in_time = rounds[link.from] is some(round) and first <= round < end
+    if link.weight > 0 and is_in_time and found.last() != link.from { found.push(link.from) }
+  }
+
+  found
+}
+
+// Returns how much more weight a node needed, if it never switched.
+pub fn shortfall(graph: Graph, rounds: [Size?], node: Size) -> Int {
+  var lacking = graph.thresholds[node]
+  for link in graph.incoming[node] {
+    if rounds[link.from] is not none { lacking -= link.weight }
+  }
+
+  lacking
+}

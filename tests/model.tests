@@ -2,7 +2,7 @@
 
 import random
 
-import cascades { Edge, Network, Node }
+import cascades { Edge, Fate, Network, Node, Switch }
 
 pub data Sample { nodes: List<Node<Int>>, edges: List<Edge<Int>> }
 
@@ -51,4 +51,17 @@ pub fn Sample.rounds(self, starters: [Int]) -> List<List<Int>> {
     if next.is_empty() { return rounds }
     rounds.push(next.map(node => node.name))
   }
+}
+
+pub fn Sample.fate(self, rounds: [List<Int>], node: Node<Int>) -> Fate<Int> {
+  round = rounds.find_where(names => names.has(node.name))
+    else return :fell_short(node.threshold - @weight_from(rounds.flatten(), node.name))
+
+  if round == 0 { return :started }
+  neighbors = @names().filter(name => @weight_from([name], node.name) > 0)
+  :switched(Switch {
+    round,
+    tipped_by: neighbors.filter(name => rounds[round - 1].has(name)),
+    helped_by: neighbors.filter(name => rounds[..round - 1].flatten().has(name)),
+  })
 }
