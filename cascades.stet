@@ -4,6 +4,7 @@
 pub module
 
 import ./core/graph { Graph, Link }
+import ./core/prune { prune }
 import ./core/spread { shortfall, supporters, switch_rounds }
 
 // A node switches once the weight from its switched neighbors is at least its threshold. Its name
@@ -20,6 +21,8 @@ pub type Problem<Name: Owned> =
   | conflicting_thresholds(Name)
   | negative_weight(Name, Name)
   | unknown_node(Name)
+  // These targets stay as they are even if every node that's allowed to start does.
+  | out_of_reach(List<Name>)
 
 pub Problem<Name: Owned + Shown> is Shown {
   fn text(self) -> Text {
@@ -27,6 +30,7 @@ pub Problem<Name: Owned + Shown> is Shown {
       :conflicting_thresholds(name) => "{name} has more than one threshold"
       :negative_weight(from, to) => "the edge from {from} to {to} has a negative weight"
       :unknown_node(name) => "there's no node called {name}"
+      :out_of_reach(targets) => "these targets can't be reached: {targets}"
     }
   }
 }
@@ -93,6 +97,21 @@ fn Network.fate_of(self, number: Size, switched_in: [Size?]) -> Fate<Name> {
       helped_by: @names_of(supporters(@graph, switched_in, number, 0, round - 1)),
     })
   }
+}
+
+// Drops the starters that aren't needed to reach the targets, and returns the rest in order of
+// name. Where there's a choice, it drops the one that sorts first.
+pub fn Network.prune(self, starters: [Name], targets: [Name]) -> List<Name> fails Problem<Name> {
+  members = @numbers_of(starters)
+  goals = @numbers_of(targets)
+  @check_reach(members, goals)
+  @names_of(prune(@graph, members, goals))
+}
+
+fn Network.check_reach(self, starters: [Size], targets: [Size]) fails Problem<Name> {
+  switched_in = switch_rounds(@graph, starters)
+  missed = targets.filter(target => switched_in[target] is none)
+  if not missed.is_empty() { fail :out_of_reach(@names_of(missed)) }
 }
 
 fn Network.names_of(self, numbers: [Size]) -> List<Name> { numbers.map(number => @names[number]) }

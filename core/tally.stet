@@ -23,3 +23,10 @@ pub fn Tally.switch_on(edit self, node: Size, edit ready: List<Size>) {
     if before < @graph.thresholds[link.to] <= @received[link.to] { ready.push(link.to) }
   }
 }
+
+pub fn Tally.switch_off(edit self, node: Size) {
+  require node < @is_on.size and @is_on[node]
+
+  @is_on[node] = false
+  for link in @graph.outgoing[node] { @received[link.to] -= link.weight }
+}

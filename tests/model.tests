@@ -65,3 +65,15 @@ pub fn Sample.fate(self, rounds: [List<Int>], node: Node<Int>) -> Fate<Int> {
     helped_by: neighbors.filter(name => rounds[..round - 1].flatten().has(name)),
   })
 }
+
+// The targets that don't switch, in order.
+pub fn Sample.missed(self, starters: [Int], targets: [Int]) -> List<Int> {
+  switched = @rounds(starters).flatten()
+  @names().filter(name => targets.has(name) and not switched.has(name))
+}
+
+pub fn Sample.is_minimal(self, starters: [Int], targets: [Int]) -> Bool {
+  @missed(starters, targets).is_empty() and starters.all(member => {
+    not @missed(starters.filter(other => other != member), targets).is_empty()
+  })
+}

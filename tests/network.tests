@@ -31,12 +31,14 @@ test "a problem says what's wrong" {
     :conflicting_thresholds("a"),
     :negative_weight("a", "b"),
     :unknown_node("x"),
+    :out_of_reach(["a", "b"]),
   ]
 
   expect problems.map(problem => "{problem}") == [
     "a has more than one threshold",
     "the edge from a to b has a negative weight",
     "there's no node called x",
+    `these targets can't be reached: ["a", "b"]`,
   ]
 }
 
