@@ -4,6 +4,7 @@
 pub module
 
 import ./core/graph { Graph, Link }
+import ./core/propose { propose }
 import ./core/prune { prune }
 import ./core/spread { shortfall, supporters, switch_rounds }
 
@@ -97,6 +98,22 @@ fn Network.fate_of(self, number: Size, switched_in: [Size?]) -> Fate<Name> {
       helped_by: @names_of(supporters(@graph, switched_in, number, 0, round - 1)),
     })
   }
+}
+
+// Proposes a small starting set that reaches every target, in order of name. It fails without any
+// one of its members, though it may not be the smallest such set. Any node may be chosen, even a
+// target.
+pub fn Network.find_starters(self, targets: [Name]) -> List<Name> fails Problem<Name> {
+  @find_starters_among(@names, targets)
+}
+
+// Does the same, choosing only from the candidates.
+pub fn Network.find_starters_among(self, candidates: [Name], targets: [Name]) -> List<Name>
+    fails Problem<Name> {
+  allowed = @numbers_of(candidates)
+  goals = @numbers_of(targets)
+  @check_reach(allowed, goals)
+  @names_of(propose(@graph, allowed, goals).sorted())
 }
 
 // Drops the starters that aren't needed to reach the targets, and returns the rest in order of

@@ -27,12 +27,17 @@ pub fn Trial.start(edit self, starters: [Size]) -> List<Size> {
   var ready = copy starters, switched = List<Size>()
   while ready.pop() is some(node) {
     if @tally.is_on[node] { continue }
-    @tally.switch_on(node, edit ready)
-    if @is_target[node] { @targets_left -= 1 }
+    @switch_on(node, edit ready)
     switched.push(node)
   }
 
   switched
+}
+
+// Takes one step of a cascade. The caller has to finish it or take it back.
+pub fn Trial.switch_on(edit self, node: Size, edit ready: List<Size>) {
+  @tally.switch_on(node, edit ready)
+  if @is_target[node] { @targets_left -= 1 }
 }
 
 // Takes back the latest `start` that hasn't been taken back yet, given what it returned.

@@ -1,0 +1,121 @@
+// Picks starters one at a time, each by how far it moves the network toward the targets. This only
+// decides how small the proposed set is. No rule depends on what it picks.
+
+import ./graph { Graph }
+import ./trial { Trial }
+
+// To rate a candidate, the search follows its cascade for a limited number of links, or else a
+// network with many large cascades would take quadratic time. The candidates share this many,
+const shared_lookahead = 4_000_000
+
+// but each gets at least this many.
+const min_lookahead = 64
+
+// Weight that doesn't yet meet a threshold may never be of use, so it's discounted.
+const partial_credit = 0.5
+
+type Search { trial: Trial, worths: List<F64>, lookahead: Int }
+
+data Rating { node: Size, gain: F64 }
+
+// Returns candidates that reach the targets, if any do, in the order that they were picked.
+pub fn pick_starters(graph: Graph, candidates: [Size], targets: [Size]) -> List<Size> {
+  worths = worths_toward(graph, targets)
+  useful = candidates.filter(node => worths[node] > 0.0)
+  lookahead = max(min_lookahead, shared_lookahead / max(useful.size, 1))
+  var search = Search { trial: Trial(graph, targets), worths, lookahead }, picked = List<Size>()
+  while not search.trial.has_reached_targets() {
+    // A pick can raise the others' gains, so they're all rated afresh as the set grows by half.
+    batch = search.pick_batch(useful, picked.size / 2 + 1)
+    if batch.is_empty() { break }
+    picked.append(batch)
+  }
+
+  picked
+}
+
+// Says how much it matters that each node switches: 1 for a target, less for a node that's further
+// from one, and 0 if it has no influence on any.
+fn worths_toward(graph: Graph, targets: [Size]) -> List<F64> {
+  var worths = List.filled(graph.size(), 0.0), layer = copy targets, distance = 0.0
+  for target in targets { worths[target] = 1.0 }
+  while not layer.is_empty() {
+    distance += 1.0
+    for node in layer.take() {
+      for link in graph.incoming[node] {
+        if link.weight == 0 or worths[link.from] > 0.0 { continue }
+        worths[link.from] = 0.1 / (distance * distance)
+        layer.push(link.from)
+      }
+    }
+  }
+
+  worths
+}
+
+// Starts up to `count` of the candidates, best first, and returns them.
+fn Search.pick_batch(edit self, candidates: [Size], count: Int) -> List<Size> {
+  var queue = Heap<Rating>(), batch = List<Size>()
+  for node in candidates {
+    if not @trial.tally.is_on[node] { queue.push(@rate(node), is_better) }
+  }
+
+  while batch.size < count and not @trial.has_reached_targets() {
+    best = queue.pop(is_better) else break
+    if @trial.tally.is_on[best.node] { continue }
+
+    // The batch's earlier picks may have done some of this one's work already.
+    fresh = @rate(best.node)
+    if fresh.gain < best.gain {
+      queue.push(fresh, is_better)
+    } else {
+      _ = @trial.start([best.node])
+      batch.push(best.node)
+    }
+  }
+
+  batch
+}
+
+fn is_better(a: Rating, b: Rating) -> Bool {
+  a.gain > b.gain or (a.gain == b.gain and a.node < b.node)
+}
+
+// Works out what starting this node would gain, and leaves the trial as it was.
+fn Search.rate(edit self, starter: Size) -> Rating {
+  var ready: List<Size> = [starter], switched = List<Size>(), gain = 0.0, links_seen = 0
+  var at = 0
+  while ready.get(at) is some(node) {
+    at += 1
+    if @trial.tally.is_on[node] or @worths[node] == 0.0 { continue }
+    links_seen += @trial.tally.graph.outgoing[node].size
+    if node != starter and links_seen > @lookahead { break }
+    gain += @gain_from(node)
+    @trial.switch_on(node, edit ready)
+    switched.push(node)
+  }
+
+  @trial.undo(switched)
+  Rating { node: starter, gain }
+}
+
+// What's gained by switching this one node: the worth of it that hasn't been credited yet, and
+// credit for bringing its neighbors closer to their thresholds.
+fn Search.gain_from(self, node: Size) -> F64 {
+  tally = @trial.tally
+  var gain = @worths[node] * (1.0 - partial_credit * @progress(node, 0))
+  for link in tally.graph.outgoing[node] {
+    if link.to == node or tally.is_on[link.to] { continue }
+    step = @progress(link.to, link.weight) - @progress(link.to, 0)
+    gain += @worths[link.to] * partial_credit * step
+  }
+
+  gain
+}
+
+// The share of its threshold that a node would have with some extra weight, up to 1. The threshold
+// is above 0, since the node would otherwise have switched as the trial began.
+fn Search.progress(self, node: Size, extra: Int) -> F64 {
+  threshold = @trial.tally.graph.thresholds[node]
+  F64(Int(min(@trial.tally.received[node] + extra, threshold))) / F64(threshold)
+}

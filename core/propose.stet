@@ -1,0 +1,24 @@
+import ./graph { Graph }
+import ./greedy { pick_starters }
+import ./prune { prune }
+
+// Returns a few of the candidates that reach the targets, but not without any one of them. All the
+// candidates together have to reach the targets.
+pub fn propose(graph: Graph, candidates: [Size], targets: [Size]) -> List<Size> {
+  proposal = prune(graph, worst_first(graph, candidates, targets), targets)
+
+  // Now and then the search does worse than just starting the targets.
+  if proposal.size > targets.size and Set.of(candidates).has_all(Set.of(targets)) {
+    return prune(graph, targets, targets)
+  }
+
+  proposal
+}
+
+// The search's picks only set the order in which candidates are dropped: first those that weren't
+// picked, and then the picks, from the last to the first. So bad picks can't make an answer wrong.
+fn worst_first(graph: Graph, candidates: [Size], targets: [Size]) -> List<Size> {
+  var ranks = List.filled(graph.size(), graph.size())
+  for rank, node in pick_starters(graph, candidates, targets) { ranks[node] = rank }
+  candidates.sorted_by(node => -ranks[node])
+}
