@@ -8,29 +8,44 @@ pub Link is Ordered
 
 pub type Graph {
   pub readonly thresholds: List<Int>,
+  pub readonly links: ProofOnly<List<Link>>,
   pub readonly outgoing: List<List<Link>>,
   pub readonly incoming: List<List<Link>>,
 }
+  claim @outgoing.size == @thresholds.size and @incoming.size == @thresholds.size
+  claim every link in @links { link.from < @thresholds.size and link.to < @thresholds.size }
+  claim every node, links in @outgoing { links == @links.filter(link => link.from == node) }
+  claim every node, links in @incoming { links == @links.filter(link => link.to == node) }
 
 pub fn Graph.new(take thresholds: List<Int>, take links: List<Link>) -> Graph {
   require every link in links { link.from < thresholds.size and link.to < thresholds.size }
+  claim result.thresholds == old thresholds and is_permutation(result.links, old links)
 
   // With the links sorted, nothing that reads the graph can depend on the order that they came in.
   links.sort()
   var outgoing = List.filled(thresholds.size, List<Link>())
   var incoming = List.filled(thresholds.size, List<Link>())
-  for link in links {
+  for at, link in links {
+    invariant outgoing.size == thresholds.size and incoming.size == thresholds.size
+    invariant every node, out in outgoing { out == links[..at].filter(each => each.from == node) }
+    invariant every node, into in incoming { into == links[..at].filter(each => each.to == node) }
+
     outgoing[link.from].push(link)
     incoming[link.to].push(link)
   }
 
-  Graph { thresholds, outgoing, incoming }
+  Graph { thresholds, links: proof_only(links), outgoing, incoming }
 }
 
 pub fn Graph.size(self) -> Size { @thresholds.size }
 
 // The nodes whose thresholds are met before anyone has switched.
 pub fn Graph.eager_nodes(self) -> List<Size> {
+  claim every node in result { node < @size() and @thresholds[node] <= 0 }
+  claim every node, threshold in @thresholds {
+    if threshold <= 0 { result.has(node) }
+  }
+
   var eager = List<Size>()
   for node, threshold in @thresholds {
     if threshold <= 0 { eager.push(node) }
