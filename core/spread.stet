@@ -1,30 +1,104 @@
 // Runs a cascade one round at a time.
 
 import ./graph { Graph }
+import ./rule { is_in, is_settled, outcome, switched_by, weight_from }
 import ./tally { Tally }
+
+// Whether this is the first round by which the rule has the node switched, or none if it never
+// does.
+pub spec fn is_first_round(graph: Graph, starters: [Size], node: Int, first: Size?) -> Bool {
+  round = first else return not is_in(outcome(graph, starters), node)
+  is_in(switched_by(graph, starters, round), node)
+    and (round == 0 or not is_in(switched_by(graph, starters, round - 1), node))
+}
 
 // Returns the round in which each node switches, if it does. Starters switch in round 0.
 pub fn switch_rounds(graph: Graph, starters: [Size]) -> List<Size?> {
+  claim result.size == graph.size()
+  claim every node, first in result { is_first_round(graph, starters, node, first) }
+
   var tally = Tally(graph), rounds = List<Size?>.filled(graph.size(), none)
   var round: Size = 0, due = copy starters, due_next = graph.eager_nodes()
   loop {
-    for node in due {
+    invariant identical(tally.graph, graph) and rounds.size == graph.size()
+    invariant if round == 0 {
+      due == starters and tally.is_on.all(is_on => not is_on)
+    } else {
+      tally.is_on == switched_by(graph, starters, round - 1)
+    }
+
+    invariant every node in due { round == 0 or tally.is_met(node) }
+    invariant every node in due_next { tally.is_met(node) }
+    invariant every node in 0..graph.size() {
+      if tally.is_met(node) {
+        tally.is_on[node] or (if round == 0 { due_next } else { due }).has(node)
+      }
+    }
+
+    invariant every node, first in rounds {
+      tally.is_on[node] == (first is not none)
+        and (first is none or is_first_round(graph, starters, node, first))
+    }
+
+    spec before = tally
+    spec now = switched_by(graph, starters, round)
+    prove every node in 0..graph.size() { now[node] == (before.is_on[node] or due.has(node)) }
+    for at, node in due {
+      invariant identical(tally.graph, graph) and rounds.size == graph.size()
+      invariant every each in 0..graph.size() {
+        tally.is_on[each] == (before.is_on[each] or due[..at].has(each))
+      }
+
+      invariant every each in due_next { tally.is_met(each) }
+      invariant every each in 0..graph.size() {
+        if tally.is_met(each) { now[each] or due_next.has(each) }
+      }
+
+      invariant every each, first in rounds {
+        tally.is_on[each] == (first is not none)
+          and (first is none or is_first_round(graph, starters, each, first))
+      }
+
       if tally.is_on[node] { continue }
       tally.switch_on(node, edit due_next)
       rounds[node] = round
     }
 
-    if due_next.is_empty() { return rounds }
+    prove tally.is_on == now
+    if due_next.is_empty() {
+      proof rule.stays_within(graph, starters, graph.size(), now)
+      return rounds
+    }
+
     due = due_next.take()
     round += 1
   }
 }
 
+pub spec fn gives_weight(graph: Graph, from: Int, to: Int) -> Bool {
+  any link in graph.links { link.from == from and link.to == to and link.weight > 0 }
+}
+
+pub spec fn switched_in_range(rounds: [Size?], node: Int, first: Int, end: Int) -> Bool {
+  rounds.get(node) is some(some(round)) and first <= round < end
+}
+
 // Returns the nodes that give this one some weight, and switched in `first` or later but before
 // `end`. They're in order, with no repeats.
 pub fn supporters(graph: Graph, rounds: [Size?], node: Size, first: Int, end: Int) -> List<Size> {
+  claim every other: Size {
+    result.has(other)
+      == (gives_weight(graph, other, node) and switched_in_range(rounds, other, first, end))
+  }
+
   var found = List<Size>()
-  for link in graph.incoming[node] {
+  for at, link in graph.incoming[node] {
+    invariant every other: Size {
+      found.has(other)
+        == (switched_in_range(rounds, other, first, end)
+          and any each in graph.incoming[node][..at] { each.from == other and each.weight > 0 })
+    }
+
     is_in_time = rounds[link.from] is some(round) and first <= round < end
     if link.weight > 0 and is_in_time and found.last() != link.from { found.push(link.from) }
   }
@@ -34,8 +108,19 @@ pub fn supporters(graph: Graph, rounds: [Size?], node: Size, first: Int, end: In
 
 // Returns how much more weight a node needed, if it never switched.
 pub fn shortfall(graph: Graph, rounds: [Size?], node: Size) -> Int {
+  claim result
+    == graph.thresholds[node] - weight_from(graph, rounds.map(round => round is not none), node)
+
+  spec set = rounds.map(round => round is not none)
   var lacking = graph.thresholds[node]
-  for link in graph.incoming[node] {
+  for at, link in graph.incoming[node] {
+    invariant lacking
+      == graph.thresholds[node] - graph.incoming[node][..at].sum(each => if is_in(set, each.from) {
+        each.weight
+      } else {
+        0
+      })
+
     if rounds[link.from] is not none { lacking -= link.weight }
   }
 
