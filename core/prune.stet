@@ -1,32 +1,116 @@
 // Drops the members of a starting set that its targets don't need.
 
 import ./graph { Graph }
+import ./rule { are_all_needed, is_settled, is_subset, outcome, reaches }
 import ./trial { Trial }
 
 // Returns some of `members` that reach the targets, but not without any one of them. All of
 // `members` together have to reach the targets. Given a choice, it drops the earlier ones.
 pub fn prune(graph: Graph, members: [Size], targets: [Size]) -> List<Size> {
+  claim is_pruned(graph, [], members, targets, result)
+
   var trial = Trial(graph, targets)
-  needed(edit trial, members)
+  needed(edit trial, proof_only([]), members)
+}
+
+// Beside the `base` starters, `kept` does as well as all the members do, and has none to spare.
+pub spec fn is_pruned(
+  graph: Graph,
+  base: [Size],
+  members: [Size],
+  targets: [Size],
+  kept: [Size],
+) -> Bool {
+  kept.size <= members.size
+    and (every member in kept { members.has(member) })
+    and (not reaches(graph, base + members, targets) or reaches(graph, base + kept, targets))
+    and are_all_needed(graph, base, kept, targets)
 }
 
 // Returns the members that are needed on top of the trial's own starters, and leaves the trial as
 // it was. The answer is what you'd get by trying to drop each member in turn, but halving lets
 // those tries share most of their work. This is Junker's QuickXplain.
-fn needed(edit trial: Trial, members: [Size]) -> List<Size> {
+fn needed(edit trial: Trial, base: ProofOnly<List<Size>>, members: [Size]) -> List<Size> {
+  proved require trial.is_outcome_of(base)
+  claim trial.is_like(old trial)
+  claim is_pruned(trial.tally.graph, base, members, trial.targets, result)
+  decreases (members.size, 0)
+
   if trial.has_reached_targets() { return [] }
   if members.size <= 1 { return copy members }
 
   early = members[..members.size / 2]
   late = members[members.size / 2..]
-  kept_early = needed_beside(edit trial, late, early)
-  kept_late = needed_beside(edit trial, kept_early, late)
+
+  // allow(deep-input): each level halves the members
+  kept_early = needed_beside(edit trial, base, late, early)
+  kept_late = needed_beside(edit trial, base, kept_early, late)
+  prove members == early + late
+  proof halves_are_pruned(
+    trial.tally.graph, base, early, late, trial.targets, kept_early, kept_late,
+  )
   kept_early + kept_late
 }
 
-fn needed_beside(edit trial: Trial, others: [Size], members: [Size]) -> List<Size> {
+fn needed_beside(
+  edit trial: Trial,
+  base: ProofOnly<List<Size>>,
+  others: [Size],
+  members: [Size],
+) -> List<Size> {
+  proved require trial.is_outcome_of(base)
+  claim trial.is_like(old trial)
+  claim is_pruned(trial.tally.graph, base + others, members, trial.targets, result)
+  decreases (members.size, 1)
+
+  spec graph = trial.tally.graph
   switched = trial.start(others)
-  kept = needed(edit trial, members)
+  prove trial.is_outcome_of(base + others) by {
+    rule.outcome_is_final(graph, base, 0)
+    rule.outcome_is_final(graph, base + others, 0)
+    rule.more_starters(graph, base, base + others, [])
+    prove is_settled(graph, trial.tally.is_on)
+    prove is_subset(trial.tally.is_on, outcome(graph, base + others))
+    rule.stays_within(graph, base + others, graph.thresholds.size, trial.tally.is_on)
+  }
+
+  kept = needed(edit trial, proof_only(base + others), members)
   trial.undo(switched)
   kept
+}
+
+proof fn halves_are_pruned(
+  graph: Graph,
+  base: [Size],
+  early: [Size],
+  late: [Size],
+  targets: [Size],
+  kept_early: [Size],
+  kept_late: [Size],
+) {
+  require is_pruned(graph, base + late, early, targets, kept_early)
+  require is_pruned(graph, base + kept_early, late, targets, kept_late)
+  claim is_pruned(graph, base, early + late, targets, kept_early + kept_late)
+
+  spec kept = kept_early + kept_late
+  rule.more_starters(graph, base + (early + late), base + late + early, targets)
+  rule.more_starters(graph, base + late + kept_early, base + kept_early + late, targets)
+  rule.more_starters(graph, base + kept_early + kept_late, base + kept, targets)
+  prove every member in kept {
+    not reaches(graph, base + kept.filter(each => each != member), targets)
+  } by {
+    spec rest = base + kept.filter(each => each != member)
+    rule.more_starters(
+      graph,
+      rest,
+      base + late + kept_early.filter(each => each != member),
+      targets,
+    )
+    rule.more_starters(
+      graph,
+      rest,
+      base + kept_early + kept_late.filter(each => each != member),
+      targets,
+    )
+  }
 }

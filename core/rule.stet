@@ -45,6 +45,17 @@ pub spec fn outcome(graph: Graph, starters: [Size]) -> [Bool] {
   switched_by(graph, starters, graph.thresholds.size)
 }
 
+pub spec fn reaches(graph: Graph, starters: [Size], targets: [Size]) -> Bool {
+  holds_all(outcome(graph, starters), targets)
+}
+
+// Without any one of the members, they and the other starters miss a target.
+pub spec fn are_all_needed(graph: Graph, others: [Size], members: [Size], targets: [Size]) -> Bool {
+  every member in members {
+    not reaches(graph, others + members.filter(each => each != member), targets)
+  }
+}
+
 // No node outside the set has its threshold met by it.
 pub spec fn is_settled(graph: Graph, set: [Bool]) -> Bool {
   every node in 0..graph.thresholds.size {
@@ -141,4 +152,12 @@ pub proof fn outcome_is_final(graph: Graph, starters: [Size], round: Int) {
   settles_or_grows(graph, starters, graph.thresholds.size)
   more_starters_or_rounds(graph, starters, starters, 0, graph.thresholds.size)
   stays_within(graph, starters, round, outcome(graph, starters))
+}
+
+pub proof fn more_starters(graph: Graph, few: [Size], many: [Size], targets: [Size]) {
+  require every starter in few { many.has(starter) }
+  claim is_subset(outcome(graph, few), outcome(graph, many))
+  claim if reaches(graph, few, targets) { reaches(graph, many, targets) }
+
+  more_starters_or_rounds(graph, few, many, graph.thresholds.size, graph.thresholds.size)
 }
