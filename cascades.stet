@@ -3,10 +3,13 @@
 
 pub module
 
+part meaning
+
 import ./core/graph { Graph, Link }
 import ./core/propose { propose }
 import ./core/prune { prune }
-import ./core/spread { shortfall, supporters, switch_rounds }
+import ./core/rule { is_in, outcome, reaches, switched_by, weight_from }
+import ./core/spread { gives_weight, is_schedule, shortfall, supporters, switch_rounds }
 
 // A node switches once the weight from its switched neighbors is at least its threshold. Its name
 // can be of any type that sorts and can be a Map's key, such as Text or Int.
@@ -43,6 +46,9 @@ pub type Network<Name: Key + Ordered + Copy + Owned> {
   numbers: Map<Name, Size>,
   graph: Graph,
 }
+  claim @names.size == @graph.thresholds.size
+  claim every number, name in @names { @numbers.get(name) == number }
+  claim every name, number in @numbers { number < @names.size and @names[number] == name }
 
 // Every node that an edge mentions has to be in `nodes`. A node may be listed twice, if it has the
 // same threshold both times.
@@ -50,7 +56,12 @@ pub fn Network.new(nodes: [Node<Name>], edges: [Edge<Name>]) -> Network<Name> fa
   distinct = distinct_nodes(nodes)
   names = distinct.map(node => node.name)
   var numbers = Map<Name, Size>()
-  for number, name in names { numbers[name] = number }
+  for number, name in names {
+    invariant every earlier in 0..number { numbers.get(names[earlier]) == earlier }
+    invariant every known, at in numbers { at < number and names[at] == known }
+
+    numbers[name] = number
+  }
 
   graph = Graph(distinct.map(node => node.threshold), links_for(edges, numbers))
   Network { names, numbers, graph }
@@ -75,20 +86,79 @@ pub data Switch<Name: Owned> { round: Size, tipped_by: List<Name>, helped_by: Li
 
 // Switches the starters, and follows the change until it stops. A starter may be listed twice.
 pub fn Network.spread(self, starters: [Name]) -> Outcome<Name> fails Problem<Name> {
-  switched_in = switch_rounds(@graph, @numbers_of(starters))
-  var outcome = Outcome<Name> { rounds: [[]], fates: Map() }
-  for number, name in @names {
-    outcome.fates[name] = @fate_of(number, switched_in)
-    if switched_in[number] is some(round) {
-      outcome.rounds.grow_to(round + 1, [])
-      outcome.rounds[round].push(name)
+  claim succeeds == @has_all(starters)
+  claim if succeeds {
+    every name in @names {
+      result.fates.get(name) is some(fate) and @is_fate(starters, name, fate)
     }
   }
 
-  outcome
+  claim if succeeds {
+    every round: Size {
+      every name: Name {
+        (round < result.rounds.size and result.rounds[round].has(name))
+          == @switches_in(starters, name, round)
+      }
+    }
+  }
+
+  switched_in = switch_rounds(@graph, @numbers_of(starters))
+  var fates = Map<Name, Fate<Name>>()
+  for number, name in @names {
+    invariant every done in 0..number {
+      fates.get(@names[done]) is some(fate) and @is_fate(starters, @names[done], fate)
+    }
+
+    fate = @fate_of(number, switched_in, starters)
+    fates[name] = fate
+  }
+
+  prove every round: Size {
+    every name: Name {
+      @switches_in(starters, name, round) == (switched_in.get(@number(name)) == some(some(round)))
+    }
+  } by {
+    spread.read_schedule(@graph, @numbered(starters), switched_in, round)
+    spread.read_schedule(@graph, @numbered(starters), switched_in, max(round - 1, 0))
+  }
+
+  Outcome { rounds: @names_by_round(switched_in), fates }
 }
 
-fn Network.fate_of(self, number: Size, switched_in: [Size?]) -> Fate<Name> {
+fn Network.names_by_round(self, switched_in: [Size?]) -> List<List<Name>> {
+  require switched_in.size == @names.size
+  claim every round: Size {
+    every name: Name {
+      (round < result.size and result[round].has(name))
+        == (switched_in.get(@number(name)) == some(some(round)))
+    }
+  }
+
+  var rounds: List<List<Name>> = [[]]
+  for number, name in @names {
+    invariant every round: Size {
+      every each: Name {
+        (round < rounds.size and rounds[round].has(each))
+          == (@number(each) < number and switched_in[@number(each)] == round)
+      }
+    }
+
+    round = switched_in[number] else continue
+    rounds.grow_to(round + 1, [])
+    rounds[round].push(name)
+  }
+
+  rounds
+}
+
+fn Network.fate_of(self, number: Size, switched_in: [Size?], starters: [Name]) -> Fate<Name> {
+  proved require is_schedule(@graph, @numbered(starters), switched_in)
+  claim number < @names.size and @is_fate(starters, @names[number], result)
+
+  spec own_round: Int = (switched_in.get(number) else none) else 0
+  proof rule.outcome_is_final(@graph, @numbered(starters), 0)
+  proof spread.read_schedule(@graph, @numbered(starters), switched_in, max(own_round - 1, 0))
+  proof spread.read_schedule(@graph, @numbered(starters), switched_in, max(own_round - 2, 0))
   match switched_in[number] {
     none => :fell_short(shortfall(@graph, switched_in, number))
     some(0) => :started
@@ -110,8 +180,8 @@ pub fn Network.find_starters(self, targets: [Name]) -> List<Name> fails Problem<
 // Does the same, choosing only from the candidates.
 pub fn Network.find_starters_among(self, candidates: [Name], targets: [Name]) -> List<Name>
     fails Problem<Name> {
-  allowed = @numbers_of(candidates)
-  goals = @numbers_of(targets)
+  allowed = @sorted_numbers_of(candidates)
+  goals = @sorted_numbers_of(targets)
   @check_reach(allowed, goals)
   @names_of(propose(@graph, allowed, goals).sorted())
 }
@@ -119,8 +189,8 @@ pub fn Network.find_starters_among(self, candidates: [Name], targets: [Name]) ->
 // Drops the starters that aren't needed to reach the targets, and returns the rest in order of
 // name. Where there's a choice, it drops the one that sorts first.
 pub fn Network.prune(self, starters: [Name], targets: [Name]) -> List<Name> fails Problem<Name> {
-  members = @numbers_of(starters)
-  goals = @numbers_of(targets)
+  members = @sorted_numbers_of(starters)
+  goals = @sorted_numbers_of(targets)
   @check_reach(members, goals)
   @names_of(prune(@graph, members, goals))
 }
@@ -131,12 +201,32 @@ fn Network.check_reach(self, starters: [Size], targets: [Size]) fails Problem<Na
   if not missed.is_empty() { fail :out_of_reach(@names_of(missed)) }
 }
 
-fn Network.names_of(self, numbers: [Size]) -> List<Name> { numbers.map(number => @names[number]) }
+fn Network.names_of(self, numbers: [Size]) -> List<Name> {
+  claim @numbered(result) == numbers and @has_all(result)
+  claim every name: Name {
+    result.has(name) == (@numbers.has(name) and numbers.has(@number(name)))
+  }
 
-// Returns the numbers of these nodes, in order and without repeats.
+  numbers.map(number => @names[number])
+}
+
 fn Network.numbers_of(self, names: [Name]) -> List<Size> fails Problem<Name> {
+  claim succeeds == @has_all(names)
+  claim if succeeds { result == @numbered(names) }
+
   if names.filter(name => not @numbers.has(name)).min() is some(name) { fail :unknown_node(name) }
-  var numbers = names.map(name => @numbers[name])
+  names.map(name => @numbers[name])
+}
+
+// Returns the numbers in order and without repeats, so that a search can't depend on either.
+fn Network.sorted_numbers_of(self, names: [Name]) -> List<Size> fails Problem<Name> {
+  claim succeeds == @has_all(names)
+  claim if succeeds { result.size <= names.size }
+  claim if succeeds {
+    every number: Size { result.has(number) == @numbered(names).has(number) }
+  }
+
+  var numbers = @numbers_of(names)
   numbers.sort()
   numbers.dedup()
   numbers
@@ -145,8 +235,23 @@ fn Network.numbers_of(self, names: [Name]) -> List<Size> fails Problem<Name> {
 // Returns each node once, in order of name.
 fn distinct_nodes<Name: Ordered + Copy + Owned>(nodes: [Node<Name>]) -> List<Node<Name>>
     fails Problem<Name> {
+  claim if succeeds {
+    every j in 0..result.size {
+      every i in 0..j { result[i].name < result[j].name }
+    }
+  }
+
   var distinct = List<Node<Name>>()
-  for node in nodes.sorted_by(node => node.name) {
+  sorted = nodes.sorted_by(node => node.name)
+  for at, node in sorted {
+    invariant every j in 0..distinct.size {
+      every i in 0..j { distinct[i].name < distinct[j].name }
+    }
+
+    invariant every kept in distinct {
+      every later in at..sorted.size { kept.name <= sorted[later].name }
+    }
+
     if distinct.last() is some(last) and last.name == node.name {
       if last.threshold != node.threshold { fail :conflicting_thresholds(node.name) }
     } else {

@@ -12,10 +12,42 @@ pub spec fn is_first_round(graph: Graph, starters: [Size], node: Int, first: Siz
     and (round == 0 or not is_in(switched_by(graph, starters, round - 1), node))
 }
 
+// Whether `rounds` has the round in which the rule switches each node.
+pub spec fn is_schedule(graph: Graph, starters: [Size], rounds: [Size?]) -> Bool {
+  rounds.size == graph.thresholds.size
+    and every node, first in rounds { is_first_round(graph, starters, node, first) }
+}
+
+// A schedule says who has switched by any round, and who ever does.
+pub proof fn read_schedule(graph: Graph, starters: [Size], rounds: [Size?], round: Int) {
+  require is_schedule(graph, starters, rounds), round >= 0
+  claim every node in 0..rounds.size {
+    is_in(switched_by(graph, starters, round), node)
+      == switched_in_range(rounds, node, 0, round + 1)
+  }
+
+  claim outcome(graph, starters) == rounds.map(first => first is not none)
+
+  prove every node in 0..rounds.size {
+    is_in(switched_by(graph, starters, round), node)
+        == switched_in_range(rounds, node, 0, round + 1)
+      and is_in(outcome(graph, starters), node) == (rounds[node] is not none)
+  } by {
+    rule.outcome_is_final(graph, starters, round)
+    if rounds[node] is some(first) {
+      rule.outcome_is_final(graph, starters, first)
+      if first <= round {
+        rule.more_starters_or_rounds(graph, starters, starters, first, round)
+      } else {
+        rule.more_starters_or_rounds(graph, starters, starters, round, first - 1)
+      }
+    }
+  }
+}
+
 // Returns the round in which each node switches, if it does. Starters switch in round 0.
 pub fn switch_rounds(graph: Graph, starters: [Size]) -> List<Size?> {
-  claim result.size == graph.size()
-  claim every node, first in result { is_first_round(graph, starters, node, first) }
+  claim is_schedule(graph, starters, result)
 
   var tally = Tally(graph), rounds = List<Size?>.filled(graph.size(), none)
   var round: Size = 0, due = copy starters, due_next = graph.eager_nodes()

@@ -1,0 +1,53 @@
+// The terms that the package's claims use. They restate core/rule.stet for nodes that have names.
+
+part of cascades
+
+pub spec fn Network.has_all(self, names: [Name]) -> Bool {
+  every name in names { @names.has(name) }
+}
+
+// A name that isn't a node's gets a number that isn't either.
+spec fn Network.number(self, name: Name) -> Size { @numbers.get(name) else @graph.size() }
+
+spec fn Network.numbered(self, names: [Name]) -> [Size] { names.map(name => @number(name)) }
+
+// Whether the rule has this node switched by the end of this round.
+pub spec fn Network.is_switched(self, starters: [Name], name: Name, round: Int) -> Bool {
+  round >= 0 and is_in(switched_by(@graph, @numbered(starters), round), @number(name))
+}
+
+pub spec fn Network.switches_in(self, starters: [Name], name: Name, round: Int) -> Bool {
+  @is_switched(starters, name, round) and not @is_switched(starters, name, round - 1)
+}
+
+// Whether every target switches sooner or later.
+pub spec fn Network.reaches(self, starters: [Name], targets: [Name]) -> Bool {
+  reaches(@graph, @numbered(starters), @numbered(targets))
+}
+
+// Whether the starters reach the targets, but not without any one of them.
+pub spec fn Network.is_minimal(self, starters: [Name], targets: [Name]) -> Bool {
+  @reaches(starters, targets) and every member in starters {
+    not @reaches(starters.filter(other => other != member), targets)
+  }
+}
+
+// Whether this is what the rule says becomes of the node.
+pub spec fn Network.is_fate(self, starters: [Name], name: Name, fate: Fate<Name>) -> Bool {
+  node = @number(name)
+  ever = outcome(@graph, @numbered(starters))
+  match fate {
+    :started => @switches_in(starters, name, 0)
+    :switched(Switch { round, tipped_by, helped_by }) => round > 0
+      and @switches_in(starters, name, round)
+      and every other: Name {
+        is_neighbor = gives_weight(@graph, @number(other), node)
+        tipped_by.has(other) == (is_neighbor and @switches_in(starters, other, round - 1))
+          and helped_by.has(other) == (is_neighbor and @is_switched(starters, other, round - 2))
+      }
+    :fell_short(lacking) => not is_in(ever, node)
+      and lacking > 0
+      and @graph.thresholds.get(node) is some(threshold)
+      and lacking == threshold - weight_from(@graph, ever, node)
+  }
+}

@@ -1,0 +1,23 @@
+// This file is only here for its proofs. A generic function is proved for the types that it's
+// called with, so these call each one with Text names and with Int names.
+
+import ./cascades { Edge, Network, Node }
+
+pub fn use_text_names(nodes: [Node<Text>], edges: [Edge<Text>], some_names: [Text]) {
+  use_all(nodes, edges, some_names)
+}
+
+pub fn use_int_names(nodes: [Node<Int>], edges: [Edge<Int>], some_names: [Int]) {
+  use_all(nodes, edges, some_names)
+}
+
+fn use_all<Name: Key + Ordered + Copy + Owned>(
+  nodes: [Node<Name>],
+  edges: [Edge<Name>],
+  names: [Name],
+) {
+  network = Network(nodes, edges)
+  _ = network.spread(names)
+  _ = network.find_starters(names)
+  _ = network.prune(names, names)
+}
