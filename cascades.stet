@@ -8,7 +8,7 @@ part meaning
 import ./core/graph { Graph, Link }
 import ./core/propose { propose }
 import ./core/prune { prune }
-import ./core/rule { is_in, outcome, reaches, switched_by, weight_from }
+import ./core/rule { are_all_needed, is_in, outcome, reaches, switched_by, weight_from }
 import ./core/spread { gives_weight, is_schedule, shortfall, supporters, switch_rounds }
 
 // A node switches once the weight from its switched neighbors is at least its threshold. Its name
@@ -174,29 +174,64 @@ fn Network.fate_of(self, number: Size, switched_in: [Size?], starters: [Name]) -
 // one of its members, though it may not be the smallest such set. Any node may be chosen, even a
 // target.
 pub fn Network.find_starters(self, targets: [Name]) -> List<Name> fails Problem<Name> {
+  claim succeeds == @has_all(targets)
+  claim if succeeds { @is_minimal(result, targets) and result.size <= targets.size }
+
+  proof rule.outcome_is_final(@graph, @numbered(@names), 0)
   @find_starters_among(@names, targets)
 }
 
 // Does the same, choosing only from the candidates.
 pub fn Network.find_starters_among(self, candidates: [Name], targets: [Name]) -> List<Name>
     fails Problem<Name> {
+  claim succeeds == (@has_all(candidates) and @reaches(candidates, targets))
+  claim if succeeds {
+    @is_minimal(result, targets) and result.all(name => candidates.has(name))
+  }
+
+  claim if succeeds and targets.all(name => candidates.has(name)) { result.size <= targets.size }
+
   allowed = @sorted_numbers_of(candidates)
   goals = @sorted_numbers_of(targets)
+  proof rule.order_is_ignored(@graph, @numbered(candidates), allowed)
   @check_reach(allowed, goals)
-  @names_of(propose(@graph, allowed, goals).sorted())
+  var proposal = propose(@graph, allowed, goals)
+  spec unsorted = proposal
+  proposal.sort()
+  starters = @names_of(proposal)
+  prove every number in proposal { allowed.has(number) }
+  prove every name in starters { @names.has(name) and allowed.has(@number(name)) }
+  prove if targets.all(name => candidates.has(name)) {
+    every goal in goals { allowed.has(goal) }
+  }
+
+  proof minimal_by_name(self, starters, targets, unsorted, goals)
+  starters
 }
 
 // Drops the starters that aren't needed to reach the targets, and returns the rest in order of
 // name. Where there's a choice, it drops the one that sorts first.
 pub fn Network.prune(self, starters: [Name], targets: [Name]) -> List<Name> fails Problem<Name> {
+  claim succeeds == (@has_all(starters) and @reaches(starters, targets))
+  claim if succeeds {
+    @is_minimal(result, targets) and result.all(name => starters.has(name))
+  }
+
   members = @sorted_numbers_of(starters)
   goals = @sorted_numbers_of(targets)
+  proof rule.order_is_ignored(@graph, @numbered(starters), members)
   @check_reach(members, goals)
-  @names_of(prune(@graph, members, goals))
+  kept = prune(@graph, members, goals)
+  names = @names_of(kept)
+  proof minimal_by_name(self, names, targets, kept, goals)
+  names
 }
 
 fn Network.check_reach(self, starters: [Size], targets: [Size]) fails Problem<Name> {
+  claim succeeds == reaches(@graph, starters, targets)
+
   switched_in = switch_rounds(@graph, starters)
+  proof spread.read_schedule(@graph, starters, switched_in, 0)
   missed = targets.filter(target => switched_in[target] is none)
   if not missed.is_empty() { fail :out_of_reach(@names_of(missed)) }
 }

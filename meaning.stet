@@ -9,7 +9,11 @@ pub spec fn Network.has_all(self, names: [Name]) -> Bool {
 // A name that isn't a node's gets a number that isn't either.
 spec fn Network.number(self, name: Name) -> Size { @numbers.get(name) else @graph.size() }
 
-spec fn Network.numbered(self, names: [Name]) -> [Size] { names.map(name => @number(name)) }
+spec fn Network.numbered(self, names: [Name]) -> [Size] {
+  claim every name in @names { result.has(@number(name)) == names.has(name) }
+
+  names.map(name => @number(name))
+}
 
 // Whether the rule has this node switched by the end of this round.
 pub spec fn Network.is_switched(self, starters: [Name], name: Name, round: Int) -> Bool {
@@ -49,5 +53,35 @@ pub spec fn Network.is_fate(self, starters: [Name], name: Name, fate: Fate<Name>
       and lacking > 0
       and @graph.thresholds.get(node) is some(threshold)
       and lacking == threshold - weight_from(@graph, ever, node)
+  }
+}
+
+proof fn minimal_by_name<Name: Key + Ordered + Copy + Owned>(
+  network: Network<Name>,
+  starters: [Name],
+  targets: [Name],
+  members: [Size],
+  goals: [Size],
+) {
+  require network.has_all(starters)
+  require rule.has_same_members(network.numbered(starters), members)
+  require rule.has_same_members(network.numbered(targets), goals)
+  require reaches(network.graph, members, goals), are_all_needed(network.graph, [], members, goals)
+  claim network.is_minimal(starters, targets)
+
+  rule.order_is_ignored(network.graph, network.numbered(starters), members)
+  prove every member in starters {
+    not network.reaches(starters.filter(other => other != member), targets)
+  } by {
+    spec rest = network.numbered(starters.filter(other => other != member))
+    spec number = network.number(member)
+    prove members.has(number)
+    prove every each in rest { each != number and members.has(each) } by {
+      spec others = starters.filter(other => other != member)
+      prove every other in others { starters.has(other) and network.number(other) != number }
+      prove every other in others { members.has(network.number(other)) }
+    }
+
+    rule.more_starters(network.graph, rest, members.filter(each => each != number), goals)
   }
 }

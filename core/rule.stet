@@ -161,3 +161,15 @@ pub proof fn more_starters(graph: Graph, few: [Size], many: [Size], targets: [Si
 
   more_starters_or_rounds(graph, few, many, graph.thresholds.size, graph.thresholds.size)
 }
+
+pub spec fn has_same_members(a: [Size], b: [Size]) -> Bool {
+  (every node in a { b.has(node) }) and (every node in b { a.has(node) })
+}
+
+pub proof fn order_is_ignored(graph: Graph, a: [Size], b: [Size]) {
+  require has_same_members(a, b)
+  claim outcome(graph, a) == outcome(graph, b)
+
+  more_starters(graph, a, b, [])
+  more_starters(graph, b, a, [])
+}
