@@ -53,6 +53,9 @@ pub type Network<Name: Key + Ordered + Copy + Owned> {
 // Every node that an edge mentions has to be in `nodes`. A node may be listed twice, if it has the
 // same threshold both times.
 pub fn Network.new(nodes: [Node<Name>], edges: [Edge<Name>]) -> Network<Name> fails Problem<Name> {
+  claim succeeds == is_valid_input(nodes, edges)
+  claim if succeeds { result.is_built_from(nodes, edges) }
+
   distinct = distinct_nodes(nodes)
   names = distinct.map(node => node.name)
   var numbers = Map<Name, Size>()
@@ -63,6 +66,11 @@ pub fn Network.new(nodes: [Node<Name>], edges: [Edge<Name>]) -> Network<Name> fa
     numbers[name] = number
   }
 
+  prove every node in nodes {
+    numbers.get(node.name) is some(number) and distinct[number] == node
+  }
+
+  prove every name: Name { numbers.has(name) == has_node(nodes, name) }
   graph = Graph(distinct.map(node => node.threshold), links_for(edges, numbers))
   Network { names, numbers, graph }
 }
@@ -268,8 +276,13 @@ fn Network.sorted_numbers_of(self, names: [Name]) -> List<Size> fails Problem<Na
 }
 
 // Returns each node once, in order of name.
-fn distinct_nodes<Name: Ordered + Copy + Owned>(nodes: [Node<Name>]) -> List<Node<Name>>
+fn distinct_nodes<Name: Key + Ordered + Copy + Owned>(nodes: [Node<Name>]) -> List<Node<Name>>
     fails Problem<Name> {
+  claim succeeds == has_one_threshold_each(nodes)
+  claim if succeeds {
+    nodes.all(node => result.has(node)) and result.all(node => nodes.has(node))
+  }
+
   claim if succeeds {
     every j in 0..result.size {
       every i in 0..j { result[i].name < result[j].name }
@@ -283,6 +296,8 @@ fn distinct_nodes<Name: Ordered + Copy + Owned>(nodes: [Node<Name>]) -> List<Nod
       every i in 0..j { distinct[i].name < distinct[j].name }
     }
 
+    invariant every done in 0..at { distinct.has(sorted[done]) }
+    invariant every kept in distinct { nodes.has(kept) }
     invariant every kept in distinct {
       every later in at..sorted.size { kept.name <= sorted[later].name }
     }
@@ -301,12 +316,18 @@ fn links_for<Name: Key + Ordered + Copy + Owned>(
   edges: [Edge<Name>],
   numbers: Map<Name, Size>,
 ) -> List<Link> fails Problem<Name> {
+  claim succeeds == every edge in edges { is_linkable(edge, numbers) }
+  claim if succeeds { result == edges.map(edge => link_for(edge, numbers)) }
+
   // With a negative weight, adding a starter could stop a node from switching.
   negative = edges.filter(edge => edge.weight < 0).map(edge => (edge.from, edge.to))
   if negative.min() is some((from, to)) { fail :negative_weight(from, to) }
 
   var links = List<Link>(), unknown = List<Name>()
-  for edge in edges {
+  for at, edge in edges {
+    invariant unknown.is_empty() == every done in 0..at { is_linkable(edges[done], numbers) }
+    invariant if unknown.is_empty() { links == edges[..at].map(each => link_for(each, numbers)) }
+
     match (numbers.get(edge.from), numbers.get(edge.to)) {
       (some(from), some(to)) => links.push(Link { from, to, weight: edge.weight })
       (none, some(_)) => unknown.push(edge.from)

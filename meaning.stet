@@ -6,6 +6,46 @@ pub spec fn Network.has_all(self, names: [Name]) -> Bool {
   every name in names { @names.has(name) }
 }
 
+// Each node has one threshold, and each edge joins two nodes and has no negative weight.
+pub spec fn is_valid_input<Name: Key + Owned>(nodes: [Node<Name>], edges: [Edge<Name>]) -> Bool {
+  has_one_threshold_each(nodes) and every edge in edges {
+    edge.weight >= 0 and has_node(nodes, edge.from) and has_node(nodes, edge.to)
+  }
+}
+
+spec fn has_one_threshold_each<Name: Key + Owned>(nodes: [Node<Name>]) -> Bool {
+  every a in nodes {
+    every b in nodes {
+      if a.name == b.name { a.threshold == b.threshold }
+    }
+  }
+}
+
+spec fn has_node<Name: Key + Owned>(nodes: [Node<Name>], name: Name) -> Bool {
+  any node in nodes { node.name == name }
+}
+
+// Whether the network has just these nodes and edges.
+pub spec fn Network.is_built_from(self, nodes: [Node<Name>], edges: [Edge<Name>]) -> Bool {
+  (every name in @names { has_node(nodes, name) })
+    and (every node in nodes { @graph.thresholds.get(@number(node.name)) == node.threshold })
+    and (every edge in edges { is_linkable(edge, @numbers) })
+    and is_permutation(@graph.links, edges.map(edge => link_for(edge, @numbers)))
+}
+
+spec fn is_linkable<Name: Key + Owned>(edge: Edge<Name>, numbers: Map<Name, Size>) -> Bool {
+  edge.weight >= 0 and numbers.has(edge.from) and numbers.has(edge.to)
+}
+
+// This only means something for an edge that's linkable.
+spec fn link_for<Name: Key + Owned>(edge: Edge<Name>, numbers: Map<Name, Size>) -> Link {
+  Link {
+    from: numbers.get(edge.from) else 0,
+    to: numbers.get(edge.to) else 0,
+    weight: max(edge.weight, 0),
+  }
+}
+
 // A name that isn't a node's gets a number that isn't either.
 spec fn Network.number(self, name: Name) -> Size { @numbers.get(name) else @graph.size() }
 
