@@ -3,7 +3,7 @@
 
 pub module
 
-part meaning
+part laws, meaning
 
 import ./core/graph { Graph, Link }
 import ./core/propose { propose }

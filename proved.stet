@@ -20,4 +20,20 @@ fn use_all<Name: Key + Ordered + Copy + Owned>(
   _ = network.spread(names)
   _ = network.find_starters(names)
   _ = network.prune(names, names)
+
+  // These steps prove nothing new, but they have the laws proved for this type of name too.
+  proof cascades.input_order_is_ignored(
+    network,
+    network,
+    nodes,
+    nodes,
+    edges,
+    edges,
+    names,
+    names,
+    0,
+  )
+  if names.first() is some(name) {
+    proof cascades.more_starters_never_hurt(network, [], names, name, 0)
+  }
 }

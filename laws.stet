@@ -1,0 +1,124 @@
+// The spec's promises, stated of the caller's own nodes, edges and starters.
+
+part of cascades
+
+// A node switches in the first round when the weight from already switched neighbors meets its
+// threshold. `spread` claims to report just the rounds that `is_switched` gives.
+pub proof fn follows_the_rule<Name: Key + Ordered + Copy + Owned>(
+  network: Network<Name>,
+  nodes: [Node<Name>],
+  edges: [Edge<Name>],
+  starters: [Name],
+  node: Node<Name>,
+  round: Int,
+) {
+  require network.is_built_from(nodes, edges), nodes.has(node), round >= 0
+
+  spec weight = edges.sum(edge => weight_given(network, starters, edge, node.name, round))
+
+  claim network.is_switched(starters, node.name, 0) == starters.has(node.name)
+  claim network.is_switched(starters, node.name, round + 1)
+    == (network.is_switched(starters, node.name, round) or weight >= node.threshold)
+
+  spec set = switched_by(network.graph, network.numbered(starters), round)
+  spec number = network.number(node.name)
+  spec links = edges.map(edge => link_for(edge, network.numbers))
+  prove network.names.has(node.name)
+  prove weight_from(network.graph, set, number) == weight by {
+    permutation_sum(
+      network.graph.links,
+      links,
+      link => if link.to == number and is_in(set, link.from) { link.weight } else { 0 },
+    )
+    sum_same(
+      edges,
+      edge => weight_given(network, starters, edge, node.name, round),
+      edge => if link_for(edge, network.numbers).to == number
+          and is_in(set, link_for(edge, network.numbers).from) {
+        link_for(edge, network.numbers).weight
+      } else {
+        0
+      },
+    )
+  }
+}
+
+spec fn weight_given<Name: Key + Ordered + Copy + Owned>(
+  network: Network<Name>,
+  starters: [Name],
+  edge: Edge<Name>,
+  to: Name,
+  round: Int,
+) -> Int {
+  if edge.to == to and network.is_switched(starters, edge.from, round) { edge.weight } else { 0 }
+}
+
+// Adding starters never shrinks the outcome, and never makes a node switch later.
+pub proof fn more_starters_never_hurt<Name: Key + Ordered + Copy + Owned>(
+  network: Network<Name>,
+  few: [Name],
+  many: [Name],
+  name: Name,
+  round: Int,
+) {
+  require every starter in few { many.has(starter) }
+  claim if network.is_switched(few, name, round) { network.is_switched(many, name, round) }
+
+  if round >= 0 {
+    rule.more_starters_or_rounds(
+      network.graph,
+      network.numbered(few),
+      network.numbered(many),
+      round,
+      round,
+    )
+  }
+}
+
+// The order of the nodes, the edges and the starters doesn't change who switches in which round.
+pub proof fn input_order_is_ignored<Name: Key + Ordered + Copy + Owned>(
+  a: Network<Name>,
+  b: Network<Name>,
+  nodes_a: [Node<Name>],
+  nodes_b: [Node<Name>],
+  edges_a: [Edge<Name>],
+  edges_b: [Edge<Name>],
+  starters_a: [Name],
+  starters_b: [Name],
+  round: Int,
+) {
+  require a.is_built_from(nodes_a, edges_a), b.is_built_from(nodes_b, edges_b), round >= 0
+  require is_permutation(nodes_a, nodes_b),
+    is_permutation(edges_a, edges_b),
+    is_permutation(starters_a, starters_b)
+  claim every node in nodes_a {
+    a.is_switched(starters_a, node.name, round) == b.is_switched(starters_b, node.name, round)
+  }
+
+  decreases round
+
+  spec before = max(round - 1, 0)
+  if round > 0 {
+    input_order_is_ignored(a, b, nodes_a, nodes_b, edges_a, edges_b, starters_a, starters_b, before)
+  }
+
+  prove every node in nodes_a {
+    a.is_switched(starters_a, node.name, round) == b.is_switched(starters_b, node.name, round)
+  } by {
+    follows_the_rule(a, nodes_a, edges_a, starters_a, node, before)
+    follows_the_rule(b, nodes_b, edges_b, starters_b, node, before)
+    if round > 0 {
+      prove every edge in edges_a { has_node(nodes_a, edge.from) }
+      sum_same(
+        edges_a,
+        edge => weight_given(a, starters_a, edge, node.name, before),
+        edge => weight_given(b, starters_b, edge, node.name, before),
+      )
+      permutation_sum(
+        edges_a,
+        edges_b,
+        edge => weight_given(b, starters_b, edge, node.name, before),
+      )
+    }
+  }
+}
