@@ -1,0 +1,57 @@
+// Runs each call on large networks, of shapes that would show up deep recursion or quadratic time.
+
+import random
+
+import cascades { Edge, Network, Node, both_ways }
+
+data WrongAnswer { what: Text }
+
+fn check(is_right: Bool, what: Str) {
+  if not is_right { fail WrongAnswer { what } }
+}
+
+fn easy_nodes(size: Size) -> List<Node<Int>> {
+  List.filled_by(size, name => Node { name, threshold: 1 })
+}
+
+fn check_chain(size: Size) {
+  network = Network(easy_nodes(size), List.filled_by(size - 1, to => Edge { from: to + 1, to }))
+  check(network.spread([size - 1]).rounds.size == size, "a chain takes a round for each node")
+  check(network.find_starters(network.names) == [size - 1], "a chain needs only its head")
+}
+
+// Each node in the first half sets off the whole of the second.
+fn check_broom(size: Size) {
+  edges = List.filled_by(size - 1, from => Edge { from, to: max(from + 1, size / 2) })
+  network = Network(easy_nodes(size), edges)
+  bristles = network.names[..size / 2]
+  check(network.find_starters(network.names) == bristles, "a broom needs every bristle")
+  check(network.prune(network.names, [size - 1]) == [size - 1], "one target needs one starter")
+}
+
+// Each node needs half of its neighbors.
+fn check_random(size: Size) {
+  var rng = random.new(1), degrees = List.filled(size, 0)
+  edges =
+    both_ways(List.filled_by(4 * size, _ => Edge { from: rng.below(size), to: rng.below(size) }))
+  for edge in edges { degrees[edge.to] += 1 }
+  network =
+    Network(List.filled_by(size, name => Node { name, threshold: degrees[name] / 2 }), edges)
+
+  starters = network.find_starters(network.names)
+  check(count_switched(network, starters) == size, "the proposal reaches everyone")
+  for at in 0..starters.size by 50 {
+    others = starters[..at] + starters[at + 1..]
+    check(count_switched(network, others) < size, "the proposal has nobody to spare")
+  }
+}
+
+fn count_switched(network: Network<Int>, starters: [Int]) -> Int {
+  network.spread(starters).rounds.sum(names => names.size)
+}
+
+fn main() {
+  check_chain(200_000)
+  check_broom(200_000)
+  check_random(10_000)
+}
