@@ -113,10 +113,6 @@ pub fn Network.spread(self, starters: [Name]) -> Outcome<Name> fails Problem<Nam
   switched_in = switch_rounds(@graph, @numbers_of(starters))
   var fates = Map<Name, Fate<Name>>()
   for number, name in @names {
-    invariant every done in 0..number {
-      fates.get(@names[done]) is some(fate) and @is_fate(starters, @names[done], fate)
-    }
-
     fate = @fate_of(number, switched_in, starters)
     fates[name] = fate
   }
@@ -144,13 +140,6 @@ fn Network.names_by_round(self, switched_in: [Size?]) -> List<List<Name>> {
 
   var rounds: List<List<Name>> = [[]]
   for number, name in @names {
-    invariant every round: Size {
-      every each: Name {
-        (round < rounds.size and rounds[round].has(each))
-          == (@number(each) < number and switched_in[@number(each)] == round)
-      }
-    }
-
     round = switched_in[number] else continue
     rounds.grow_to(round + 1, [])
     rounds[round].push(name)

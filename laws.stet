@@ -22,25 +22,8 @@ pub proof fn follows_the_rule<Name: Key + Ordered + Copy + Owned>(
 
   spec set = switched_by(network.graph, network.numbered(starters), round)
   spec number = network.number(node.name)
-  spec links = edges.map(edge => link_for(edge, network.numbers))
   prove network.names.has(node.name)
-  prove weight_from(network.graph, set, number) == weight by {
-    permutation_sum(
-      network.graph.links,
-      links,
-      link => if link.to == number and is_in(set, link.from) { link.weight } else { 0 },
-    )
-    sum_same(
-      edges,
-      edge => weight_given(network, starters, edge, node.name, round),
-      edge => if link_for(edge, network.numbers).to == number
-          and is_in(set, link_for(edge, network.numbers).from) {
-        link_for(edge, network.numbers).weight
-      } else {
-        0
-      },
-    )
-  }
+  prove weight_from(network.graph, set, number) == weight
 }
 
 spec fn weight_given<Name: Key + Ordered + Copy + Owned>(
@@ -112,11 +95,6 @@ pub proof fn input_order_is_ignored<Name: Key + Ordered + Copy + Owned>(
       sum_same(
         edges_a,
         edge => weight_given(a, starters_a, edge, node.name, before),
-        edge => weight_given(b, starters_b, edge, node.name, before),
-      )
-      permutation_sum(
-        edges_a,
-        edges_b,
         edge => weight_given(b, starters_b, edge, node.name, before),
       )
     }

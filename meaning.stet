@@ -118,7 +118,6 @@ proof fn minimal_by_name<Name: Key + Ordered + Copy + Owned>(
     prove members.has(number)
     prove every each in rest { each != number and members.has(each) } by {
       spec others = starters.filter(other => other != member)
-      prove every other in others { starters.has(other) and network.number(other) != number }
       prove every other in others { members.has(network.number(other)) }
     }
 

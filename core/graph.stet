@@ -25,11 +25,7 @@ pub fn Graph.new(take thresholds: List<Int>, take links: List<Link>) -> Graph {
   links.sort()
   var outgoing = List.filled(thresholds.size, List<Link>())
   var incoming = List.filled(thresholds.size, List<Link>())
-  for at, link in links {
-    invariant outgoing.size == thresholds.size and incoming.size == thresholds.size
-    invariant every node, out in outgoing { out == links[..at].filter(each => each.from == node) }
-    invariant every node, into in incoming { into == links[..at].filter(each => each.to == node) }
-
+  for link in links {
     outgoing[link.from].push(link)
     incoming[link.to].push(link)
   }

@@ -45,7 +45,6 @@ fn needed(edit trial: Trial, base: ProofOnly<List<Size>>, members: [Size]) -> Li
   // allow(deep-input): each level halves the members
   kept_early = needed_beside(edit trial, base, late, early)
   kept_late = needed_beside(edit trial, base, kept_early, late)
-  prove members == early + late
   proof halves_are_pruned(
     trial.tally.graph, base, early, late, trial.targets, kept_early, kept_late,
   )
@@ -68,9 +67,6 @@ fn needed_beside(
   prove trial.is_outcome_of(base + others) by {
     rule.outcome_is_final(graph, base, 0)
     rule.outcome_is_final(graph, base + others, 0)
-    rule.more_starters(graph, base, base + others, [])
-    prove is_settled(graph, trial.tally.is_on)
-    prove is_subset(trial.tally.is_on, outcome(graph, base + others))
     rule.stays_within(graph, base + others, graph.thresholds.size, trial.tally.is_on)
   }
 
@@ -95,22 +91,17 @@ proof fn halves_are_pruned(
   spec kept = kept_early + kept_late
   rule.more_starters(graph, base + (early + late), base + late + early, targets)
   rule.more_starters(graph, base + late + kept_early, base + kept_early + late, targets)
-  rule.more_starters(graph, base + kept_early + kept_late, base + kept, targets)
   prove every member in kept {
     not reaches(graph, base + kept.filter(each => each != member), targets)
   } by {
     spec rest = base + kept.filter(each => each != member)
-    rule.more_starters(
-      graph,
-      rest,
-      base + late + kept_early.filter(each => each != member),
-      targets,
-    )
-    rule.more_starters(
-      graph,
-      rest,
-      base + kept_early + kept_late.filter(each => each != member),
-      targets,
-    )
+
+    // An early member was needed even beside all the late ones.
+    spec other_early = kept_early.filter(each => each != member)
+    rule.more_starters(graph, rest, base + late + other_early, targets)
+
+    // A late member was needed beside the early ones that stayed.
+    spec other_late = kept_late.filter(each => each != member)
+    rule.more_starters(graph, rest, base + kept_early + other_late, targets)
   }
 }

@@ -88,8 +88,6 @@ pub proof fn more_starters_or_rounds(
     spec large = switched_by(graph, many, late - 1)
     prove every node in 0..small.size {
       weight_from(graph, small, node) <= weight_from(graph, large, node)
-    } by {
-      weight_grows(graph, small, large, node)
     }
   }
 }
@@ -109,8 +107,6 @@ pub proof fn stays_within(graph: Graph, starters: [Size], round: Int, set: [Bool
     spec before = switched_by(graph, starters, round - 1)
     prove every node in 0..before.size {
       weight_from(graph, before, node) <= weight_from(graph, set, node)
-    } by {
-      weight_grows(graph, before, set, node)
     }
   }
 }
@@ -151,6 +147,8 @@ pub proof fn outcome_is_final(graph: Graph, starters: [Size], round: Int) {
 
   settles_or_grows(graph, starters, graph.thresholds.size)
   more_starters_or_rounds(graph, starters, starters, 0, graph.thresholds.size)
+
+  // Since the outcome is settled and has the starters, no later round can go beyond it.
   stays_within(graph, starters, round, outcome(graph, starters))
 }
 

@@ -52,7 +52,6 @@ pub fn switch_rounds(graph: Graph, starters: [Size]) -> List<Size?> {
   var tally = Tally(graph), rounds = List<Size?>.filled(graph.size(), none)
   var round: Size = 0, due = copy starters, due_next = graph.eager_nodes()
   loop {
-    invariant identical(tally.graph, graph) and rounds.size == graph.size()
     invariant if round == 0 {
       due == starters and tally.is_on.all(is_on => not is_on)
     } else {
@@ -74,14 +73,11 @@ pub fn switch_rounds(graph: Graph, starters: [Size]) -> List<Size?> {
 
     spec before = tally
     spec now = switched_by(graph, starters, round)
-    prove every node in 0..graph.size() { now[node] == (before.is_on[node] or due.has(node)) }
     for at, node in due {
-      invariant identical(tally.graph, graph) and rounds.size == graph.size()
       invariant every each in 0..graph.size() {
         tally.is_on[each] == (before.is_on[each] or due[..at].has(each))
       }
 
-      invariant every each in due_next { tally.is_met(each) }
       invariant every each in 0..graph.size() {
         if tally.is_met(each) { now[each] or due_next.has(each) }
       }

@@ -36,7 +36,6 @@ pub fn Tally.switch_on(edit self, node: Size, edit ready: List<Size>) {
   @is_on[node] = true
   spec links = @graph.outgoing[node]
   for at, link in @graph.outgoing[node] {
-    invariant @received.size == old @received.size
     invariant every to in 0..@received.size {
       @received[to] == (old @received)[to] + weight_to(links[..at], to)
     }
@@ -64,7 +63,6 @@ pub fn Tally.switch_off(edit self, node: Size) {
   prove @is_on.with_item_at(node, true) == old @is_on
   spec links = @graph.outgoing[node]
   for at, link in @graph.outgoing[node] {
-    invariant @received.size == old @received.size
     invariant every to in 0..@received.size {
       @received[to] == (old @received)[to] - weight_to(links[..at], to)
     }

@@ -42,10 +42,6 @@ proof fn count_left_after(is_target: [Bool], is_on: [Bool], node: Size, now_on: 
 
 proof fn none_left(is_target: [Bool], is_on: [Bool]) {
   claim (count_left(is_target, is_on) == 0) == is_subset(is_target, is_on)
-
-  spec nodes = range_list(0, is_target.size)
-  count_range(nodes, node => is_in(is_target, node) and not is_in(is_on, node))
-  prove every node in 0..is_target.size { nodes[node] == node }
 }
 
 // Whether the nodes that have switched are just those that these starters would switch.
@@ -119,7 +115,6 @@ pub fn Trial.start(edit self, starters: [Size]) -> List<Size> {
 
   var ready = copy starters, switched = List<Size>()
   while ready.pop() is some(node) {
-    invariant identical(@tally.graph, graph) and @targets == old @targets
     invariant every each in 0..@is_target.size {
       switched.has(each) == (@tally.is_on[each] and not before.is_on[each])
     }
@@ -169,14 +164,11 @@ pub fn Trial.undo(edit self, switched: [Size]) {
   }
 
   for at, node in switched {
-    invariant identical(@tally.graph, old @tally.graph) and @targets == old @targets
     invariant every each in 0..@is_target.size {
       @tally.is_on[each] == ((old @tally.is_on)[each] and not switched[..at].has(each))
     }
 
-    spec before = @tally.is_on
     @tally.switch_off(node)
-    proof count_left_after(@is_target, before, node, false)
     if @is_target[node] { @targets_left += 1 }
   }
 }
