@@ -5,10 +5,9 @@ import ./graph { Graph }
 import ./trial { Trial }
 
 // To rate a candidate, the search follows its cascade for a limited number of links, or else a
-// network with many large cascades would take quadratic time. The candidates share this many,
+// network with many large cascades would take quadratic time. The candidates share the first
+// number of links, but each gets at least the second.
 const shared_lookahead = 4_000_000
-
-// but each gets at least this many.
 const min_lookahead = 64
 
 // Weight that doesn't yet meet a threshold may never be of use, so it's discounted.
@@ -83,8 +82,7 @@ fn is_better(a: Rating, b: Rating) -> Bool {
 
 // Works out what starting this node would gain, and leaves the trial as it was.
 fn Search.rate(edit self, starter: Size) -> Rating {
-  var ready: List<Size> = [starter], switched = List<Size>(), gain = 0.0, links_seen = 0
-  var at = 0
+  var ready: List<Size> = [starter], switched = List<Size>(), gain = 0.0, links_seen = 0, at = 0
   while ready.get(at) is some(node) {
     at += 1
     if @trial.tally.is_on[node] or @worths[node] == 0.0 { continue }

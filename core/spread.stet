@@ -1,6 +1,6 @@
 // Runs a cascade one round at a time.
 
-import ./graph { Graph }
+import ./graph { Graph, Link }
 import ./rule { is_in, is_settled, outcome, switched_by, weight_from }
 import ./tally { Tally }
 
@@ -142,15 +142,14 @@ pub fn shortfall(graph: Graph, rounds: [Size?], node: Size) -> Int {
   spec set = rounds.map(round => round is not none)
   var lacking = graph.thresholds[node]
   for at, link in graph.incoming[node] {
-    invariant lacking
-      == graph.thresholds[node] - graph.incoming[node][..at].sum(each => if is_in(set, each.from) {
-        each.weight
-      } else {
-        0
-      })
+    invariant lacking == graph.thresholds[node] - weight_along(graph.incoming[node][..at], set)
 
     if rounds[link.from] is not none { lacking -= link.weight }
   }
 
   lacking
+}
+
+spec fn weight_along(links: [Link], set: [Bool]) -> Int {
+  links.sum(link => if is_in(set, link.from) { link.weight } else { 0 })
 }

@@ -157,7 +157,7 @@ pub fn Trial.switch_on(edit self, node: Size, edit ready: List<Size>) {
   if @is_target[node] { @targets_left -= 1 }
 }
 
-// Takes back the latest `start` that hasn't been taken back yet, given what it returned.
+// Switches these nodes off again. Take back changes in the opposite order to how they were made.
 pub fn Trial.undo(edit self, switched: [Size]) {
   claim every node in 0..@is_target.size {
     @tally.is_on[node] == ((old @tally.is_on)[node] and not switched.has(node))

@@ -1,0 +1,147 @@
+// Translates between the caller's names and the graph's numbers.
+
+part of cascades
+
+fn Network.names_by_round(self, switched_in: [Size?]) -> List<List<Name>> {
+  require switched_in.size == @names.size
+  claim every round: Size {
+    every name: Name {
+      (round < result.size and result[round].has(name))
+        == (switched_in.get(@number(name)) == some(some(round)))
+    }
+  }
+
+  var rounds: List<List<Name>> = [[]]
+  for number, name in @names {
+    round = switched_in[number] else continue
+    rounds.grow_to(round + 1, [])
+    rounds[round].push(name)
+  }
+
+  rounds
+}
+
+// Only the claims use `starters`.
+fn Network.fate_of(self, number: Size, switched_in: [Size?], starters: [Name]) -> Fate<Name> {
+  proved require is_schedule(@graph, @numbered(starters), switched_in)
+  claim number < @names.size and @is_fate(starters, @names[number], result)
+
+  spec own_round: Int = (switched_in.get(number) else none) else 0
+  proof rule.outcome_is_final(@graph, @numbered(starters), 0)
+  proof spread.read_schedule(@graph, @numbered(starters), switched_in, max(own_round - 1, 0))
+  proof spread.read_schedule(@graph, @numbered(starters), switched_in, max(own_round - 2, 0))
+  match switched_in[number] {
+    none => :fell_short(shortfall(@graph, switched_in, number))
+    some(0) => :started
+    some(round) => :switched(Switch {
+      round,
+      tipped_by: @names_of(supporters(@graph, switched_in, number, round - 1, round)),
+      helped_by: @names_of(supporters(@graph, switched_in, number, 0, round - 1)),
+    })
+  }
+}
+
+fn Network.check_reach(self, starters: [Size], targets: [Size]) fails Problem<Name> {
+  claim succeeds == reaches(@graph, starters, targets)
+
+  switched_in = switch_rounds(@graph, starters)
+  proof spread.read_schedule(@graph, starters, switched_in, 0)
+  missed = targets.filter(target => switched_in[target] is none)
+  if not missed.is_empty() { fail :out_of_reach(@names_of(missed)) }
+}
+
+fn Network.names_of(self, numbers: [Size]) -> List<Name> {
+  claim @numbered(result) == numbers and @has_all(result)
+  claim every name: Name {
+    result.has(name) == (@numbers.has(name) and numbers.has(@number(name)))
+  }
+
+  numbers.map(number => @names[number])
+}
+
+fn Network.numbers_of(self, names: [Name]) -> List<Size> fails Problem<Name> {
+  claim succeeds == @has_all(names)
+  claim if succeeds { result == @numbered(names) }
+
+  if names.filter(name => not @numbers.has(name)).min() is some(name) { fail :unknown_node(name) }
+  names.map(name => @numbers[name])
+}
+
+// Returns the numbers in order and without repeats, so that a search can't depend on either.
+fn Network.sorted_numbers_of(self, names: [Name]) -> List<Size> fails Problem<Name> {
+  claim succeeds == @has_all(names)
+  claim if succeeds { result.size <= names.size }
+  claim if succeeds {
+    every number: Size { result.has(number) == @numbered(names).has(number) }
+  }
+
+  var numbers = @numbers_of(names)
+  numbers.sort()
+  numbers.dedup()
+  numbers
+}
+
+// Returns each node once, in order of name.
+fn distinct_nodes<Name: Key + Ordered + Copy + Owned>(nodes: [Node<Name>]) -> List<Node<Name>>
+    fails Problem<Name> {
+  claim succeeds == has_one_threshold_each(nodes)
+  claim if succeeds {
+    nodes.all(node => result.has(node)) and result.all(node => nodes.has(node))
+  }
+
+  claim if succeeds {
+    every j in 0..result.size {
+      every i in 0..j { result[i].name < result[j].name }
+    }
+  }
+
+  var distinct = List<Node<Name>>()
+  sorted = nodes.sorted_by(node => node.name)
+  for at, node in sorted {
+    invariant every j in 0..distinct.size {
+      every i in 0..j { distinct[i].name < distinct[j].name }
+    }
+
+    invariant every done in 0..at { distinct.has(sorted[done]) }
+    invariant every kept in distinct { nodes.has(kept) }
+    invariant every kept in distinct {
+      every later in at..sorted.size { kept.name <= sorted[later].name }
+    }
+
+    if distinct.last() is some(last) and last.name == node.name {
+      if last.threshold != node.threshold { fail :conflicting_thresholds(node.name) }
+    } else {
+      distinct.push(node)
+    }
+  }
+
+  distinct
+}
+
+fn links_for<Name: Key + Ordered + Copy + Owned>(
+  edges: [Edge<Name>],
+  numbers: Map<Name, Size>,
+) -> List<Link> fails Problem<Name> {
+  claim succeeds == every edge in edges { is_linkable(edge, numbers) }
+  claim if succeeds { result == edges.map(edge => link_for(edge, numbers)) }
+
+  // With a negative weight, adding a starter could stop a node from switching.
+  negative = edges.filter(edge => edge.weight < 0).map(edge => (edge.from, edge.to))
+  if negative.min() is some((from, to)) { fail :negative_weight(from, to) }
+
+  var links = List<Link>(), unknown = List<Name>()
+  for at, edge in edges {
+    invariant unknown.is_empty() == every done in 0..at { is_linkable(edges[done], numbers) }
+    invariant if unknown.is_empty() { links == edges[..at].map(each => link_for(each, numbers)) }
+
+    match (numbers.get(edge.from), numbers.get(edge.to)) {
+      (some(from), some(to)) => links.push(Link { from, to, weight: edge.weight })
+      (none, some(_)) => unknown.push(edge.from)
+      (some(_), none) => unknown.push(edge.to)
+      (none, none) => unknown.extend([edge.from, edge.to])
+    }
+  }
+
+  if unknown.min() is some(name) { fail :unknown_node(name) }
+  links
+}
