@@ -13,3 +13,12 @@
 4. The order of my input never matters.
 5. A proposed starting set reaches every target, and I'm only refused one when none exists.
 6. A proposed starting set fails without any one of its members.
+
+## Other rules
+- Weights are integers. The weights of repeated edges add up, and their total may be more than an Int holds.
+- A node with a threshold of 0 or less switches in round 1, unless it's a starter, and may have nobody who tipped it.
+- An edge from a node to itself, or with a weight of 0, is accepted and never counts.
+- Repeating a starter, a candidate, a target, or a node with the same threshold changes nothing.
+- `rounds` always has round 0, even with no starters, and ends with the last round in which a node switched.
+- If the input has several faults of one kind, the `Problem` names the one that sorts first. `out_of_reach` names every target that's missed.
+- `prune` tries to drop the starters in order of name.
