@@ -2,7 +2,7 @@ import random
 
 import cascades { Switch }
 import ./helpers { network_of }
-import ./model { Sample }
+import ./model { Sample, Scale }
 
 test "each node says who tipped it, or how far short it fell" {
   network = network_of(
@@ -38,7 +38,7 @@ test "a shortfall is exact at the largest threshold" {
 
 test "the fates are the model's" (seed: u64) {
   var rng = random.new(seed)
-  sample = Sample.draw(edit rng, 14)
+  sample = Sample.draw(edit rng, 14, each(Scale.all))
   starters = sample.some_names(edit rng, 20)
   rounds = sample.rounds(starters)
   fates = sample.network().spread(starters).fates
@@ -47,7 +47,7 @@ test "the fates are the model's" (seed: u64) {
 
 test "those who tipped a node were needed, and were enough" (seed: u64) {
   var rng = random.new(seed)
-  sample = Sample.draw(edit rng, 14)
+  sample = Sample.draw(edit rng, 14, each(Scale.all))
   fates = sample.network().spread(sample.some_names(edit rng, 20)).fates
   for node in sample.nodes {
     :switched(switch) = fates[node.name] else continue

@@ -2,7 +2,7 @@ import random
 
 import cascades { Edge, Network, Node, both_ways }
 import ./helpers { network_of }
-import ./model { Sample }
+import ./model { Sample, Scale }
 
 test "one node upstream is preferred to several that are nearer" {
   network = network_of(
@@ -75,7 +75,7 @@ test "the targets are started themselves if the search would use more nodes" {
 
 test "a proposal reaches every target, and fails without any one member" (seed: u64) {
   var rng = random.new(seed)
-  sample = Sample.draw(edit rng, 14)
+  sample = Sample.draw(edit rng, 14, each(Scale.all))
   targets = sample.some_names(edit rng, 50)
   proposal = sample.network().find_starters(targets)
   expect sample.is_minimal(proposal, targets)
@@ -85,7 +85,7 @@ test "a proposal reaches every target, and fails without any one member" (seed: 
 
 test "a proposal uses only candidates, and is refused only if they aren't enough" (seed: u64) {
   var rng = random.new(seed)
-  sample = Sample.draw(edit rng, 14)
+  sample = Sample.draw(edit rng, 14, each(Scale.all))
   network = sample.network()
   candidates = sample.some_names(edit rng, 70)
   targets = sample.some_names(edit rng, 30)
@@ -101,7 +101,7 @@ test "a proposal uses only candidates, and is refused only if they aren't enough
 
 test "the order of the input doesn't change a proposal" (seed: u64) {
   var rng = random.new(seed)
-  var sample = Sample.draw(edit rng, 14)
+  var sample = Sample.draw(edit rng, 14, each(Scale.all))
   var targets = sample.some_names(edit rng, 50)
   var candidates = targets + sample.some_names(edit rng, 50)
   before = sample.network()

@@ -6,19 +6,35 @@ import cascades { Edge, Fate, Network, Node, Switch }
 
 pub data Sample { nodes: List<Node<Int>>, edges: List<Edge<Int>> }
 
-// A network of up to `max_size` nodes. Its numbers are small, so that ties are common, and it has
-// loops, repeated edges, weights of 0 and thresholds that need no weight.
-pub fn Sample.draw(edit rng: random.Rng, max_size: Size) -> Sample {
+// How large the weights and thresholds are. Huge ones are within 1 of some thirds of the largest
+// Int, so their sums overflow an Int, and still often tie with a threshold or miss it by 1.
+pub type Scale = small | huge
+
+pub fn Scale.weight(self, edit rng: random.Rng) -> Int {
+  match self {
+    :small => rng.below(4)
+    :huge => max(rng.below(4) * (Int.max_value() / 3) + rng.between(-1, 1), 0)
+  }
+}
+
+pub fn Scale.threshold(self, edit rng: random.Rng) -> Int {
+  needs_nothing = rng.below(12) == 0
+  match self {
+    :small => if needs_nothing { -rng.below(2) } else { rng.between(1, 4) }
+    :huge => if needs_nothing { Int.min_value() } else { max(@weight(edit rng), 1) }
+  }
+}
+
+// A network of up to `max_size` nodes. Ties are common in it, and it has loops, repeated edges,
+// weights of 0 and thresholds that need no weight.
+pub fn Sample.draw(edit rng: random.Rng, max_size: Size, scale: Scale) -> Sample {
   size = rng.between(1, max_size)
-  nodes = List.filled_by(size, i => Node {
-    name: 7 * i - 20,
-    threshold: if rng.below(12) == 0 { -rng.below(2) } else { rng.between(1, 4) },
-  })
+  nodes = List.filled_by(size, i => Node { name: 7 * i - 20, threshold: scale.threshold(edit rng) })
 
   edges = List.filled_by(rng.below(4 * size), _ => Edge {
     from: nodes[rng.below(size)].name,
     to: nodes[rng.below(size)].name,
-    weight: rng.below(4),
+    weight: scale.weight(edit rng),
   })
 
   Sample { nodes, edges }
@@ -36,8 +52,8 @@ pub fn Sample.some_names(self, edit rng: random.Rng, percent: Int) -> List<Int> 
   names
 }
 
-pub fn Sample.weight_from(self, sources: [Int], name: Int) -> Int {
-  @edges.filter(edge => edge.to == name and sources.has(edge.from)).sum(edge => edge.weight)
+pub fn Sample.weight_from(self, sources: [Int], name: Int) -> i128 {
+  @edges.filter(edge => edge.to == name and sources.has(edge.from)).sum(edge => i128(edge.weight))
 }
 
 pub fn Sample.rounds(self, starters: [Int]) -> List<List<Int>> {
@@ -55,7 +71,7 @@ pub fn Sample.rounds(self, starters: [Int]) -> List<List<Int>> {
 
 pub fn Sample.fate(self, rounds: [List<Int>], node: Node<Int>) -> Fate<Int> {
   round = rounds.find_where(names => names.has(node.name))
-    else return :fell_short(node.threshold - @weight_from(rounds.flatten(), node.name))
+    else return :fell_short(Int(node.threshold - @weight_from(rounds.flatten(), node.name)))
 
   if round == 0 { return :started }
   neighbors = @names().filter(name => @weight_from([name], node.name) > 0)

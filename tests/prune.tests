@@ -1,7 +1,7 @@
 import random
 
 import ./helpers { network_of }
-import ./model { Sample }
+import ./model { Sample, Scale }
 
 test "only the starters that are needed stay" {
   network = network_of(
@@ -35,7 +35,7 @@ test "a set that misses some targets is refused, and they're named" {
 
 test "pruning is the same as trying to drop each starter in turn" (seed: u64) {
   var rng = random.new(seed)
-  sample = Sample.draw(edit rng, 12)
+  sample = Sample.draw(edit rng, 12, each(Scale.all))
   starters = sample.some_names(edit rng, 80)
   targets = sample.some_names(edit rng, 40)
   missed = sample.missed(starters, targets)

@@ -1,8 +1,7 @@
 import random
 
-import cascades { Network }
 import ./helpers { network_of }
-import ./model { Sample }
+import ./model { Sample, Scale }
 
 test "a node switches in the first round when its threshold is met" {
   network = network_of(
@@ -49,14 +48,14 @@ test "a starter has to be a node" {
 
 test "the rounds are the model's" (seed: u64) {
   var rng = random.new(seed)
-  sample = Sample.draw(edit rng, 14)
+  sample = Sample.draw(edit rng, 14, each(Scale.all))
   starters = sample.some_names(edit rng, 20)
   expect sample.network().spread(starters).rounds == sample.rounds(starters)
 }
 
 test "adding a starter never stops or delays anyone" (seed: u64) {
   var rng = random.new(seed)
-  sample = Sample.draw(edit rng, 10)
+  sample = Sample.draw(edit rng, 10, each(Scale.all))
   network = sample.network()
   starters = sample.some_names(edit rng, 20)
   before = network.spread(starters).rounds
@@ -70,7 +69,7 @@ test "adding a starter never stops or delays anyone" (seed: u64) {
 
 test "the order of the input doesn't change the outcome" (seed: u64) {
   var rng = random.new(seed)
-  var sample = Sample.draw(edit rng, 14)
+  var sample = Sample.draw(edit rng, 14, each(Scale.all))
   var starters = sample.some_names(edit rng, 20)
   before = sample.network().spread(starters)
   rng.shuffle(edit sample.nodes)
