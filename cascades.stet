@@ -6,6 +6,7 @@ pub module
 part laws, meaning, naming
 
 import ./core/graph { Graph, Link }
+import ./core/order { is_ascending }
 import ./core/propose { propose }
 import ./core/prune { prune }
 import ./core/rule { are_all_needed, is_in, outcome, reaches, switched_by, weight_from }
@@ -46,7 +47,7 @@ pub type Network<Name: Key + Ordered + Copy + Owned> {
   numbers: Map<Name, Size>,
   graph: Graph,
 }
-  claim @names.size == @graph.thresholds.size
+  claim is_ascending(@names) and @names.size == @graph.thresholds.size
   claim every number, name in @names { @numbers.get(name) == number }
   claim every name, number in @numbers { number < @names.size and @names[number] == name }
 
@@ -110,9 +111,18 @@ pub fn Network.spread(self, starters: [Name]) -> Outcome<Name> fails Problem<Nam
     }
   }
 
+  claim if succeeds { result.fates.keys() == @names }
+  claim if succeeds {
+    not result.rounds.is_empty() and every round, names in result.rounds {
+      is_ascending(names) and (round == 0 or not names.is_empty())
+    }
+  }
+
   switched_in = switch_rounds(@graph, @numbers_of(starters))
   var fates = Map<Name, Fate<Name>>()
   for number, name in @names {
+    invariant fates.keys() == @names[..number]
+
     fate = @fate_of(number, switched_in, starters)
     fates[name] = fate
   }
@@ -126,7 +136,20 @@ pub fn Network.spread(self, starters: [Name]) -> Outcome<Name> fails Problem<Nam
     spread.read_schedule(@graph, @numbered(starters), switched_in, max(round - 1, 0))
   }
 
-  Outcome { rounds: @names_by_round(switched_in), fates }
+  rounds = @names_by_round(switched_in)
+  prove every round in 1..rounds.size { not rounds[round].is_empty() } by {
+    if rounds[round].is_empty() {
+      spec last = rounds[rounds.size - 1]
+      prove switched_in.get(@number(last[0])) == some(some(rounds.size - 1))
+      prove every number in 0..@names.size { switched_in[number] != some(round) } by {
+        prove not rounds[round].has(@names[number])
+      }
+
+      spread.quiet_round_is_final(@graph, @numbered(starters), switched_in, round)
+    }
+  }
+
+  Outcome { rounds, fates }
 }
 
 // Proposes a small starting set that reaches every target, in order of name. It fails without any
@@ -135,6 +158,7 @@ pub fn Network.spread(self, starters: [Name]) -> Outcome<Name> fails Problem<Nam
 pub fn Network.find_starters(self, targets: [Name]) -> List<Name> fails Problem<Name> {
   claim succeeds == @has_all(targets)
   claim if succeeds { @is_minimal(result, targets) and result.size <= targets.size }
+  claim if succeeds { is_ascending(result) }
 
   proof rule.outcome_is_final(@graph, @numbered(@names), 0)
   @find_starters_among(@names, targets)
@@ -149,6 +173,7 @@ pub fn Network.find_starters_among(self, candidates: [Name], targets: [Name]) ->
   }
 
   claim if succeeds and targets.all(name => candidates.has(name)) { result.size <= targets.size }
+  claim if succeeds { is_ascending(result) }
 
   allowed = @sorted_numbers_of(candidates)
   goals = @sorted_numbers_of(targets)
@@ -176,6 +201,8 @@ pub fn Network.prune(self, starters: [Name], targets: [Name]) -> List<Name> fail
     @is_minimal(result, targets) and result.all(name => starters.has(name))
   }
 
+  claim if succeeds { is_ascending(result) }
+
   members = @sorted_numbers_of(starters)
   goals = @sorted_numbers_of(targets)
   proof rule.order_is_ignored(@graph, @numbered(starters), members)
@@ -188,5 +215,14 @@ pub fn Network.prune(self, starters: [Name], targets: [Name]) -> List<Name> fail
 
 // Returns these edges and their opposites, for a network where influence is mutual.
 pub fn both_ways<Name: Copy + Owned>(edges: [Edge<Name>]) -> List<Edge<Name>> {
+  claim result.size == 2 * edges.size
+  claim every at, edge in edges {
+    opposite = result[edges.size + at]
+    identical(result[at], edge)
+      and identical(opposite.from, edge.to)
+      and identical(opposite.to, edge.from)
+      and opposite.weight == edge.weight
+  }
+
   edges + edges.map(edge => Edge { from: edge.to, to: edge.from, weight: edge.weight })
 }

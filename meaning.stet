@@ -47,7 +47,7 @@ spec fn link_for<Name: Key + Owned>(edge: Edge<Name>, numbers: Map<Name, Size>) 
 }
 
 // A name that isn't a node's gets a number that isn't either.
-spec fn Network.number(self, name: Name) -> Size { @numbers.get(name) else @graph.size() }
+spec fn Network.number(self, name: Name) -> Size { @numbers.get(name) else @names.size }
 
 spec fn Network.numbered(self, names: [Name]) -> [Size] {
   claim every name in @names { result.has(@number(name)) == names.has(name) }
@@ -84,6 +84,8 @@ pub spec fn Network.is_fate(self, starters: [Name], name: Name, fate: Fate<Name>
     :started => @switches_in(starters, name, 0)
     :switched(Switch { round, tipped_by, helped_by }) => round > 0
       and @switches_in(starters, name, round)
+      and is_ascending(tipped_by)
+      and is_ascending(helped_by)
       and every other: Name {
         is_neighbor = gives_weight(@graph, @number(other), node)
         tipped_by.has(other) == (is_neighbor and @switches_in(starters, other, round - 1))

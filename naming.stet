@@ -11,8 +11,17 @@ fn Network.names_by_round(self, switched_in: [Size?]) -> List<List<Name>> {
     }
   }
 
+  claim not result.is_empty() and (result.size == 1 or not result[result.size - 1].is_empty())
+  claim every names in result { is_ascending(names) }
+
   var rounds: List<List<Name>> = [[]]
   for number, name in @names {
+    invariant not rounds.is_empty() and (rounds.size == 1 or not rounds[rounds.size - 1].is_empty())
+    invariant every names in rounds { is_ascending(names) }
+    invariant every names in rounds {
+      every each in names { @number(each) < number }
+    }
+
     round = switched_in[number] else continue
     rounds.grow_to(round + 1, [])
     rounds[round].push(name)
@@ -56,6 +65,8 @@ fn Network.names_of(self, numbers: [Size]) -> List<Name> {
     result.has(name) == (@numbers.has(name) and numbers.has(@number(name)))
   }
 
+  claim if is_ascending(numbers) { is_ascending(result) }
+
   numbers.map(number => @names[number])
 }
 
@@ -70,9 +81,15 @@ fn Network.numbers_of(self, names: [Name]) -> List<Size> fails Problem<Name> {
 // Returns the numbers in order and without repeats, so that a search can't depend on either.
 fn Network.sorted_numbers_of(self, names: [Name]) -> List<Size> fails Problem<Name> {
   claim succeeds == @has_all(names)
-  claim if succeeds { result.size <= names.size }
+  claim if succeeds { is_ascending(result) and result.size <= names.size }
   claim if succeeds {
     every number: Size { result.has(number) == @numbered(names).has(number) }
+  }
+
+  claim if succeeds {
+    every number: Size {
+      result.has(number) == (number < @names.size and names.has(@names[number]))
+    }
   }
 
   var numbers = @numbers_of(names)

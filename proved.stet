@@ -1,7 +1,7 @@
 // This file is only here for its proofs. A generic function is proved for the types that it's
 // called with, so these call each one with Text names and with Int names.
 
-import ./cascades { Edge, Network, Node }
+import ./cascades { Edge, Network, Node, both_ways }
 
 pub fn use_text_names(nodes: [Node<Text>], edges: [Edge<Text>], some_names: [Text]) {
   use_all(nodes, edges, some_names)
@@ -17,6 +17,7 @@ fn use_all<Name: Key + Ordered + Copy + Owned>(
   names: [Name],
 ) {
   network = Network(nodes, edges)
+  _ = both_ways(edges)
   _ = network.spread(names)
   _ = network.find_starters(names)
   _ = network.prune(names, names)

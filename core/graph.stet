@@ -14,6 +14,10 @@ pub type Graph {
 }
   claim @outgoing.size == @thresholds.size and @incoming.size == @thresholds.size
   claim every link in @links { link.from < @thresholds.size and link.to < @thresholds.size }
+  claim every j in 0..@links.size {
+    every i in 0..j { @links[i] <= @links[j] }
+  }
+
   claim every node, links in @outgoing { links == @links.filter(link => link.from == node) }
   claim every node, links in @incoming { links == @links.filter(link => link.to == node) }
 

@@ -1,5 +1,6 @@
 import ./graph { Graph }
 import ./greedy { pick_starters }
+import ./order { has_no_repeats }
 import ./prune { prune }
 import ./rule { are_all_needed, reaches }
 
@@ -8,6 +9,7 @@ import ./rule { are_all_needed, reaches }
 pub fn propose(graph: Graph, candidates: [Size], targets: [Size]) -> List<Size> {
   claim every member in result { candidates.has(member) }
   claim if reaches(graph, candidates, targets) { reaches(graph, result, targets) }
+  claim if has_no_repeats(candidates) and has_no_repeats(targets) { has_no_repeats(result) }
   claim are_all_needed(graph, [], result, targets)
   claim if every target in targets { candidates.has(target) } { result.size <= targets.size }
 

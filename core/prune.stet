@@ -1,6 +1,7 @@
 // Drops the members of a starting set that its targets don't need.
 
 import ./graph { Graph }
+import ./order { has_no_repeats, is_ascending }
 import ./rule { are_all_needed, is_settled, is_subset, outcome, reaches }
 import ./trial { Trial }
 
@@ -23,6 +24,8 @@ pub spec fn is_pruned(
 ) -> Bool {
   kept.size <= members.size
     and (every member in kept { members.has(member) })
+    and (not has_no_repeats(members) or has_no_repeats(kept))
+    and (not is_ascending(members) or is_ascending(kept))
     and (not reaches(graph, base + members, targets) or reaches(graph, base + kept, targets))
     and are_all_needed(graph, base, kept, targets)
 }

@@ -1,6 +1,7 @@
 // Runs a cascade one round at a time.
 
 import ./graph { Graph, Link }
+import ./order { is_ascending }
 import ./rule { is_in, is_settled, outcome, switched_by, weight_from }
 import ./tally { Tally }
 
@@ -43,6 +44,20 @@ pub proof fn read_schedule(graph: Graph, starters: [Size], rounds: [Size?], roun
       }
     }
   }
+}
+
+// Once a round has passed in which nobody switched, nobody ever does. Round 0 is the exception.
+pub proof fn quiet_round_is_final(graph: Graph, starters: [Size], rounds: [Size?], round: Int) {
+  require is_schedule(graph, starters, rounds), round > 0
+  require every node in 0..rounds.size { not switched_in_range(rounds, node, round, round + 1) }
+  claim every first in rounds { (first else 0) < round }
+
+  spec before = switched_by(graph, starters, round - 1)
+  read_schedule(graph, starters, rounds, round - 1)
+  read_schedule(graph, starters, rounds, round)
+  prove is_settled(graph, before)
+  rule.more_starters_or_rounds(graph, starters, starters, 0, round - 1)
+  rule.stays_within(graph, starters, graph.thresholds.size, before)
 }
 
 // Returns the round in which each node switches, if it does. Starters switch in round 0.
@@ -114,13 +129,23 @@ pub spec fn switched_in_range(rounds: [Size?], node: Int, first: Int, end: Int) 
 // Returns the nodes that give this one some weight, and switched in `first` or later but before
 // `end`. They're in order, with no repeats.
 pub fn supporters(graph: Graph, rounds: [Size?], node: Size, first: Int, end: Int) -> List<Size> {
+  require node < graph.size(), rounds.size == graph.size()
   claim every other: Size {
     result.has(other)
       == (gives_weight(graph, other, node) and switched_in_range(rounds, other, first, end))
   }
 
+  claim is_ascending(result)
+
+  spec links = graph.incoming[node]
+  prove every j in 0..links.size {
+    every i in 0..j { links[i].from <= links[j].from }
+  }
+
   var found = List<Size>()
   for at, link in graph.incoming[node] {
+    invariant is_ascending(found)
+    invariant every each in found { at > 0 and each <= links[at - 1].from }
     invariant every other: Size {
       found.has(other)
         == (switched_in_range(rounds, other, first, end)
