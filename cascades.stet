@@ -118,6 +118,7 @@ pub fn Network.spread(self, starters: [Name]) -> Outcome<Name> fails Problem<Nam
     }
   }
 
+  @check_names(starters)
   switched_in = switch_rounds(@graph, @numbers_of(starters))
   var fates = Map<Name, Fate<Name>>()
   for number, name in @names {
@@ -175,6 +176,7 @@ pub fn Network.find_starters_among(self, candidates: [Name], targets: [Name]) ->
   claim if succeeds and targets.all(name => candidates.has(name)) { result.size <= targets.size }
   claim if succeeds { is_ascending(result) }
 
+  @check_names(candidates + targets)
   allowed = @sorted_numbers_of(candidates)
   goals = @sorted_numbers_of(targets)
   proof rule.order_is_ignored(@graph, @numbered(candidates), allowed)
@@ -203,6 +205,7 @@ pub fn Network.prune(self, starters: [Name], targets: [Name]) -> List<Name> fail
 
   claim if succeeds { is_ascending(result) }
 
+  @check_names(starters + targets)
   members = @sorted_numbers_of(starters)
   goals = @sorted_numbers_of(targets)
   proof rule.order_is_ignored(@graph, @numbered(starters), members)

@@ -70,26 +70,26 @@ fn Network.names_of(self, numbers: [Size]) -> List<Name> {
   numbers.map(number => @names[number])
 }
 
-fn Network.numbers_of(self, names: [Name]) -> List<Size> fails Problem<Name> {
+fn Network.check_names(self, names: [Name]) fails Problem<Name> {
   claim succeeds == @has_all(names)
-  claim if succeeds { result == @numbered(names) }
 
   if names.filter(name => not @numbers.has(name)).min() is some(name) { fail :unknown_node(name) }
+}
+
+fn Network.numbers_of(self, names: [Name]) -> List<Size> {
+  proved require @has_all(names)
+  claim result == @numbered(names)
+
   names.map(name => @numbers[name])
 }
 
 // Returns the numbers in order and without repeats, so that a search can't depend on either.
-fn Network.sorted_numbers_of(self, names: [Name]) -> List<Size> fails Problem<Name> {
-  claim succeeds == @has_all(names)
-  claim if succeeds { is_ascending(result) and result.size <= names.size }
-  claim if succeeds {
-    every number: Size { result.has(number) == @numbered(names).has(number) }
-  }
-
-  claim if succeeds {
-    every number: Size {
-      result.has(number) == (number < @names.size and names.has(@names[number]))
-    }
+fn Network.sorted_numbers_of(self, names: [Name]) -> List<Size> {
+  proved require @has_all(names)
+  claim is_ascending(result) and result.size <= names.size
+  claim every number: Size { result.has(number) == @numbered(names).has(number) }
+  claim every number: Size {
+    result.has(number) == (number < @names.size and names.has(@names[number]))
   }
 
   var numbers = @numbers_of(names)

@@ -42,6 +42,8 @@ test "targets that the candidates can't reach are named" {
 test "targets and candidates have to be nodes" {
   expect gate().find_starters(["z"]) fails :unknown_node("z")
   expect gate().find_starters_among(["z"], ["a"]) fails :unknown_node("z")
+  expect gate().find_starters_among(["z"], ["w"]) fails :unknown_node("w")
+  expect gate().find_starters_among(["w"], ["z"]) fails :unknown_node("w")
 }
 
 test "no starters are proposed if none are needed" {

@@ -31,6 +31,8 @@ test "a set that misses some targets is refused, and they're named" {
   expect network.prune(["b"], ["c", "b", "a", "c"]) fails :out_of_reach(["a", "c"])
   expect network.prune(["x"], ["a"]) fails :unknown_node("x")
   expect network.prune(["a"], ["x"]) fails :unknown_node("x")
+  expect network.prune(["y"], ["x"]) fails :unknown_node("x")
+  expect network.prune(["x"], ["y"]) fails :unknown_node("x")
 }
 
 test "pruning is the same as trying to drop each starter in turn" (seed: u64) {
