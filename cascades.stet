@@ -3,7 +3,7 @@
 
 pub module
 
-part laws, meaning, naming
+part laws, meaning, naming, refusals
 
 import ./core/graph { Graph, Link }
 import ./core/order { is_ascending }
@@ -55,6 +55,7 @@ pub type Network<Name: Key + Ordered + Copy + Owned> {
 // same threshold both times.
 pub fn Network.new(nodes: [Node<Name>], edges: [Edge<Name>]) -> Network<Name> fails Problem<Name> {
   claim succeeds == is_valid_input(nodes, edges)
+  claim if fails problem { is_first_fault(problem, nodes, edges) }
   claim if succeeds { result.is_built_from(nodes, edges) }
 
   distinct = distinct_nodes(nodes)
@@ -96,6 +97,7 @@ pub data Switch<Name: Owned> { round: Size, tipped_by: List<Name>, helped_by: Li
 // Switches the starters, and follows the change until it stops. A starter may be listed twice.
 pub fn Network.spread(self, starters: [Name]) -> Outcome<Name> fails Problem<Name> {
   claim succeeds == @has_all(starters)
+  claim if fails problem { @is_first_unknown(problem, starters) }
   claim if succeeds {
     every name in @names {
       result.fates.get(name) is some(fate) and @is_fate(starters, name, fate)
@@ -158,6 +160,7 @@ pub fn Network.spread(self, starters: [Name]) -> Outcome<Name> fails Problem<Nam
 // target.
 pub fn Network.find_starters(self, targets: [Name]) -> List<Name> fails Problem<Name> {
   claim succeeds == @has_all(targets)
+  claim if fails problem { @is_first_unknown(problem, targets) }
   claim if succeeds { @is_minimal(result, targets) and result.size <= targets.size }
   claim if succeeds { is_ascending(result) }
 
@@ -169,6 +172,7 @@ pub fn Network.find_starters(self, targets: [Name]) -> List<Name> fails Problem<
 pub fn Network.find_starters_among(self, candidates: [Name], targets: [Name]) -> List<Name>
     fails Problem<Name> {
   claim succeeds == (@has_all(candidates) and @reaches(candidates, targets))
+  claim if fails problem { @is_refusal(problem, candidates, targets) }
   claim if succeeds {
     @is_minimal(result, targets) and result.all(name => candidates.has(name))
   }
@@ -199,6 +203,7 @@ pub fn Network.find_starters_among(self, candidates: [Name], targets: [Name]) ->
 // name. Where there's a choice, it drops the one that sorts first.
 pub fn Network.prune(self, starters: [Name], targets: [Name]) -> List<Name> fails Problem<Name> {
   claim succeeds == (@has_all(starters) and @reaches(starters, targets))
+  claim if fails problem { @is_refusal(problem, starters, targets) }
   claim if succeeds {
     @is_minimal(result, targets) and result.all(name => starters.has(name))
   }

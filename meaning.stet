@@ -64,6 +64,10 @@ pub spec fn Network.switches_in(self, starters: [Name], name: Name, round: Int) 
   @is_switched(starters, name, round) and not @is_switched(starters, name, round - 1)
 }
 
+pub spec fn Network.ever_switches(self, starters: [Name], name: Name) -> Bool {
+  is_in(outcome(@graph, @numbered(starters)), @number(name))
+}
+
 // Whether every target switches sooner or later.
 pub spec fn Network.reaches(self, starters: [Name], targets: [Name]) -> Bool {
   reaches(@graph, @numbered(starters), @numbered(targets))

@@ -52,6 +52,14 @@ fn Network.fate_of(self, number: Size, switched_in: [Size?], starters: [Name]) -
 
 fn Network.check_reach(self, starters: [Size], targets: [Size]) fails Problem<Name> {
   claim succeeds == reaches(@graph, starters, targets)
+  claim if fails problem {
+    problem is :out_of_reach(named)
+      and (not is_ascending(targets) or is_ascending(named))
+      and every name: Name {
+        named.has(name)
+          == (targets.has(@number(name)) and not is_in(outcome(@graph, starters), @number(name)))
+      }
+  }
 
   switched_in = switch_rounds(@graph, starters)
   proof spread.read_schedule(@graph, starters, switched_in, 0)
@@ -72,6 +80,7 @@ fn Network.names_of(self, numbers: [Size]) -> List<Name> {
 
 fn Network.check_names(self, names: [Name]) fails Problem<Name> {
   claim succeeds == @has_all(names)
+  claim if fails problem { @is_first_unknown(problem, names) }
 
   if names.filter(name => not @numbers.has(name)).min() is some(name) { fail :unknown_node(name) }
 }
@@ -102,6 +111,10 @@ fn Network.sorted_numbers_of(self, names: [Name]) -> List<Size> {
 fn distinct_nodes<Name: Key + Ordered + Copy + Owned>(nodes: [Node<Name>]) -> List<Node<Name>>
     fails Problem<Name> {
   claim succeeds == has_one_threshold_each(nodes)
+  claim if fails problem {
+    problem is :conflicting_thresholds(name) and is_first_conflict(name, nodes)
+  }
+
   claim if succeeds {
     nodes.all(node => result.has(node)) and result.all(node => nodes.has(node))
   }
@@ -142,6 +155,20 @@ fn links_for<Name: Key + Ordered + Copy + Owned>(
   claim succeeds == every edge in edges { is_linkable(edge, numbers) }
   claim if succeeds { result == edges.map(edge => link_for(edge, numbers)) }
 
+  claim if fails problem {
+    match problem {
+      :negative_weight(from, to) => is_first_negative(from, to, edges)
+      :unknown_node(name) => not numbers.has(name)
+        and (any edge in edges { edge.from == name or edge.to == name })
+        and every edge in edges {
+          edge.weight >= 0
+            and (name <= edge.from or numbers.has(edge.from))
+            and (name <= edge.to or numbers.has(edge.to))
+        }
+      else => false
+    }
+  }
+
   // With a negative weight, adding a starter could stop a node from switching.
   negative = edges.filter(edge => edge.weight < 0).map(edge => (edge.from, edge.to))
   if negative.min() is some((from, to)) { fail :negative_weight(from, to) }
@@ -150,6 +177,11 @@ fn links_for<Name: Key + Ordered + Copy + Owned>(
   for at, edge in edges {
     invariant unknown.is_empty() == every done in 0..at { is_linkable(edges[done], numbers) }
     invariant if unknown.is_empty() { links == edges[..at].map(each => link_for(each, numbers)) }
+    invariant every name: Name {
+      unknown.has(name)
+        == (not numbers.has(name)
+          and any done in edges[..at] { done.from == name or done.to == name })
+    }
 
     match (numbers.get(edge.from), numbers.get(edge.to)) {
       (some(from), some(to)) => links.push(Link { from, to, weight: edge.weight })
