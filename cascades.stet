@@ -3,10 +3,10 @@
 
 pub module
 
-part laws, meaning, naming, refusals
+part laws, meaning, naming, refusals, reordering, proofs/reordering
 
 import ./core/graph { Graph, Link }
-import ./core/order { is_ascending }
+import ./core/order { has_same_members, is_ascending }
 import ./core/propose { propose }
 import ./core/prune { prune }
 import ./core/rule { are_all_needed, is_in, outcome, reaches, switched_by, weight_from }
@@ -48,6 +48,7 @@ pub type Network<Name: Key + Ordered + Copy + Owned> {
   graph: Graph,
 }
   claim is_ascending(@names) and @names.size == @graph.thresholds.size
+  claim @numbers.keys() == @names
   claim every number, name in @names { @numbers.get(name) == number }
   claim every name, number in @numbers { number < @names.size and @names[number] == name }
 
@@ -62,6 +63,7 @@ pub fn Network.new(nodes: [Node<Name>], edges: [Edge<Name>]) -> Network<Name> fa
   names = distinct.map(node => node.name)
   var numbers = Map<Name, Size>()
   for number, name in names {
+    invariant numbers.keys() == names[..number]
     invariant every earlier in 0..number { numbers.get(names[earlier]) == earlier }
     invariant every known, at in numbers { at < number and names[at] == known }
 
@@ -113,12 +115,7 @@ pub fn Network.spread(self, starters: [Name]) -> Outcome<Name> fails Problem<Nam
     }
   }
 
-  claim if succeeds { result.fates.keys() == @names }
-  claim if succeeds {
-    not result.rounds.is_empty() and every round, names in result.rounds {
-      is_ascending(names) and (round == 0 or not names.is_empty())
-    }
-  }
+  claim if succeeds { is_tidy(result.rounds) and result.fates.keys() == @names }
 
   @check_names(starters)
   switched_in = switch_rounds(@graph, @numbers_of(starters))
@@ -180,6 +177,12 @@ pub fn Network.find_starters_among(self, candidates: [Name], targets: [Name]) ->
   claim if succeeds and targets.all(name => candidates.has(name)) { result.size <= targets.size }
   claim if succeeds { is_ascending(result) }
 
+  // This is all that `search_among_ignores_order` needs to know of the body.
+  claim if succeeds {
+    @numbered(result)
+      == propose(@graph, @sorted_numbers_of(candidates), @sorted_numbers_of(targets)).sorted()
+  }
+
   @check_names(candidates + targets)
   allowed = @sorted_numbers_of(candidates)
   goals = @sorted_numbers_of(targets)
@@ -209,6 +212,11 @@ pub fn Network.prune(self, starters: [Name], targets: [Name]) -> List<Name> fail
   }
 
   claim if succeeds { is_ascending(result) }
+
+  // This is all that `prune_ignores_order` needs to know of the body.
+  claim if succeeds {
+    @numbered(result) == prune(@graph, @sorted_numbers_of(starters), @sorted_numbers_of(targets))
+  }
 
   @check_names(starters + targets)
   members = @sorted_numbers_of(starters)

@@ -80,6 +80,13 @@ pub spec fn Network.is_minimal(self, starters: [Name], targets: [Name]) -> Bool 
   }
 }
 
+// There's a round 0, no other round is empty, and each is in order with no repeats.
+pub spec fn is_tidy<Name: Key + Ordered + Owned>(rounds: [List<Name>]) -> Bool {
+  not rounds.is_empty() and every round, names in rounds {
+    is_ascending(names) and (round == 0 or not names.is_empty())
+  }
+}
+
 // Whether this is what the rule says becomes of the node.
 pub spec fn Network.is_fate(self, starters: [Name], name: Name, fate: Fate<Name>) -> Bool {
   node = @number(name)
@@ -110,8 +117,8 @@ proof fn minimal_by_name<Name: Key + Ordered + Copy + Owned>(
   goals: [Size],
 ) {
   require network.has_all(starters)
-  require rule.has_same_members(network.numbered(starters), members)
-  require rule.has_same_members(network.numbered(targets), goals)
+  require has_same_members(network.numbered(starters), members)
+  require has_same_members(network.numbered(targets), goals)
   require reaches(network.graph, members, goals), are_all_needed(network.graph, [], members, goals)
   claim network.is_minimal(starters, targets)
 

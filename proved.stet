@@ -34,6 +34,10 @@ fn use_all<Name: Key + Ordered + Copy + Owned>(
     names,
     0,
   )
+  proof cascades.building_ignores_order(nodes, nodes, edges, edges)
+  proof cascades.spread_ignores_order(network, names, names)
+  proof cascades.search_ignores_order(network, names, names)
+  proof cascades.prune_ignores_order(network, names, names, names, names)
   if names.first() is some(name) {
     proof cascades.more_starters_never_hurt(network, [], names, name, 0)
   }

@@ -53,3 +53,13 @@ pub fn Graph.eager_nodes(self) -> List<Size> {
 
   eager
 }
+
+// A graph keeps no trace of the order that its links came in.
+pub proof fn same_graph(a: Graph, b: Graph) {
+  require a.thresholds == b.thresholds, is_permutation(a.links, b.links)
+  claim identical(a, b)
+
+  permutation_sorted(a.links, b.links, (x, y) => x < y)
+  prove identical(a.outgoing, b.outgoing)
+  prove identical(a.incoming, b.incoming)
+}

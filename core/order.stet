@@ -11,3 +11,14 @@ pub spec fn has_no_repeats(nodes: [Size]) -> Bool {
     every i in 0..j { nodes[i] != nodes[j] }
   }
 }
+
+pub spec fn has_same_members<Item: Exact + Equal>(a: [Item], b: [Item]) -> Bool {
+  (every item in a { b.has(item) }) and (every item in b { a.has(item) })
+}
+
+pub proof fn ascending_is_unique<Item: Exact + Equal + Ordered>(a: [Item], b: [Item]) {
+  require is_ascending(a), is_ascending(b), has_same_members(a, b)
+  claim identical(a, b)
+
+  same_members_sorted(a, b, (x, y) => x < y)
+}

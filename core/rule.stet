@@ -4,6 +4,7 @@
 // A set of nodes is a Bool for each node.
 
 import ./graph { Graph }
+import ./order { has_same_members }
 
 pub spec fn is_in(set: [Bool], node: Int) -> Bool { 0 <= node < set.size and set[node] }
 
@@ -158,10 +159,6 @@ pub proof fn more_starters(graph: Graph, few: [Size], many: [Size], targets: [Si
   claim if reaches(graph, few, targets) { reaches(graph, many, targets) }
 
   more_starters_or_rounds(graph, few, many, graph.thresholds.size, graph.thresholds.size)
-}
-
-pub spec fn has_same_members(a: [Size], b: [Size]) -> Bool {
-  (every node in a { b.has(node) }) and (every node in b { a.has(node) })
 }
 
 pub proof fn order_is_ignored(graph: Graph, a: [Size], b: [Size]) {
