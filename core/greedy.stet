@@ -15,7 +15,8 @@ const partial_credit = 0.5
 
 type Search { trial: Trial, worths: List<F64>, lookahead: Int }
 
-data Rating { node: Size, gain: F64 }
+// `picks_before` is how many picks the batch had when the node was rated.
+data Rating { node: Size, gain: F64, picks_before: Size }
 
 // Returns candidates that reach the targets, if any do, in the order that they were picked.
 pub fn pick_starters(graph: Graph, candidates: [Size], targets: [Size]) -> List<Size> {
@@ -36,27 +37,38 @@ pub fn pick_starters(graph: Graph, candidates: [Size], targets: [Size]) -> List<
 // Says how much it matters that each node switches: 1 for a target, less for a node that's further
 // from one, and 0 if it has no influence on any.
 fn worths_toward(graph: Graph, targets: [Size]) -> List<F64> {
-  var worths = List.filled(graph.size(), 0.0), layer = copy targets, distance = 0.0
-  for target in targets { worths[target] = 1.0 }
-  while not layer.is_empty() {
-    distance += 1.0
-    for node in layer.take() {
-      for link in graph.incoming[node] {
-        if link.weight == 0 or worths[link.from] > 0.0 { continue }
-        worths[link.from] = 0.1 / (distance * distance)
-        layer.push(link.from)
-      }
+  distances_to(graph, targets).map(found => {
+    distance = found else return 0.0
+    if distance == 0.0 { 1.0 } else { 0.1 / (distance * distance) }
+  })
+}
+
+// The fewest links with some weight that lead from each node to a target, if any do.
+fn distances_to(graph: Graph, targets: [Size]) -> List<F64?> {
+  var distances = List<F64?>.filled(graph.size(), none), queue = Deque<(Size, F64)>()
+  for target in targets {
+    distances[target] = 0.0
+    queue.push_back((target, 0.0))
+  }
+
+  while queue.pop_front() is some((node, distance)) {
+    for link in graph.incoming[node] {
+      if link.weight == 0 or distances[link.from] is not none { continue }
+      distances[link.from] = distance + 1.0
+      queue.push_back((link.from, distance + 1.0))
     }
   }
 
-  worths
+  distances
 }
 
 // Starts up to `count` of the candidates, best first, and returns them.
 fn Search.pick_batch(edit self, candidates: [Size], count: Int) -> List<Size> {
   var queue = Heap<Rating>(), batch = List<Size>()
   for node in candidates {
-    if not @trial.tally.is_on[node] { queue.push(@rate(node), is_better) }
+    if not @trial.tally.is_on[node] {
+      queue.push(Rating { node, gain: @rate(node), picks_before: 0 }, is_better)
+    }
   }
 
   while batch.size < count and not @trial.has_reached_targets() {
@@ -64,13 +76,16 @@ fn Search.pick_batch(edit self, candidates: [Size], count: Int) -> List<Size> {
     if @trial.tally.is_on[best.node] { continue }
 
     // The batch's earlier picks may have done some of this one's work already.
-    fresh = @rate(best.node)
-    if fresh.gain < best.gain {
-      queue.push(fresh, is_better)
-    } else {
-      _ = @trial.start([best.node])
-      batch.push(best.node)
+    if best.picks_before < batch.size {
+      fresh = Rating { node: best.node, gain: @rate(best.node), picks_before: batch.size }
+      if fresh.gain < best.gain {
+        queue.push(fresh, is_better)
+        continue
+      }
     }
+
+    _ = @trial.start([best.node])
+    batch.push(best.node)
   }
 
   batch
@@ -81,7 +96,7 @@ fn is_better(a: Rating, b: Rating) -> Bool {
 }
 
 // Works out what starting this node would gain, and leaves the trial as it was.
-fn Search.rate(edit self, starter: Size) -> Rating {
+fn Search.rate(edit self, starter: Size) -> F64 {
   var ready: List<Size> = [starter], switched = List<Size>(), gain = 0.0, links_seen = 0, at = 0
   while ready.get(at) is some(node) {
     at += 1
@@ -94,7 +109,7 @@ fn Search.rate(edit self, starter: Size) -> Rating {
   }
 
   @trial.undo(switched)
-  Rating { node: starter, gain }
+  gain
 }
 
 // What's gained by switching this one node: the worth of it that hasn't been credited yet, and
