@@ -3,6 +3,9 @@
 
 pub module
 
+// This covers everything that the package calls, too.
+must not panic
+
 part laws, meaning, naming, refusals, reordering, proofs/reordering
 
 import ./core/graph { Graph, Link }
@@ -183,11 +186,7 @@ pub fn Network.find_starters_among(self, candidates: [Name], targets: [Name]) ->
       == propose(@graph, @sorted_numbers_of(candidates), @sorted_numbers_of(targets)).sorted()
   }
 
-  @check_names(candidates + targets)
-  allowed = @sorted_numbers_of(candidates)
-  goals = @sorted_numbers_of(targets)
-  proof rule.order_is_ignored(@graph, @numbered(candidates), allowed)
-  @check_reach(allowed, goals)
+  (allowed, goals) = @checked_numbers(candidates, targets)
   var proposal = propose(@graph, allowed, goals)
   spec unsorted = proposal
   proposal.sort()
@@ -218,11 +217,7 @@ pub fn Network.prune(self, starters: [Name], targets: [Name]) -> List<Name> fail
     @numbered(result) == prune(@graph, @sorted_numbers_of(starters), @sorted_numbers_of(targets))
   }
 
-  @check_names(starters + targets)
-  members = @sorted_numbers_of(starters)
-  goals = @sorted_numbers_of(targets)
-  proof rule.order_is_ignored(@graph, @numbered(starters), members)
-  @check_reach(members, goals)
+  (members, goals) = @checked_numbers(starters, targets)
   kept = prune(@graph, members, goals)
   names = @names_of(kept)
   proof minimal_by_name(self, names, targets, kept, goals)

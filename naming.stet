@@ -32,7 +32,7 @@ fn Network.names_by_round(self, switched_in: [Size?]) -> List<List<Name>> {
 
 // Only the claims use `starters`.
 fn Network.fate_of(self, number: Size, switched_in: [Size?], starters: [Name]) -> Fate<Name> {
-  proved require is_schedule(@graph, @numbered(starters), switched_in)
+  proved require number < @names.size, is_schedule(@graph, @numbered(starters), switched_in)
   claim number < @names.size and @is_fate(starters, @names[number], result)
 
   spec own_round: Int = (switched_in.get(number) else none) else 0
@@ -50,7 +50,33 @@ fn Network.fate_of(self, number: Size, switched_in: [Size?], starters: [Name]) -
   }
 }
 
+// Returns the numbers of the starters and of the targets, if those starters reach those targets.
+fn Network.checked_numbers(self, starters: [Name], targets: [Name]) -> (List<Size>, List<Size>)
+    fails Problem<Name> {
+  claim succeeds == (@has_all(starters) and @reaches(starters, targets))
+  claim if fails problem { @is_refusal(problem, starters, targets) }
+  claim if succeeds { @has_all(targets) and reaches(@graph, result.0, result.1) }
+  claim if succeeds {
+    result == (@sorted_numbers_of(starters), @sorted_numbers_of(targets))
+  }
+
+  // A target that isn't a node is never reached.
+  prove if @reaches(starters, targets) {
+    every name in targets { @number(name) < @names.size }
+  }
+
+  @check_names(starters + targets)
+  members = @sorted_numbers_of(starters)
+  goals = @sorted_numbers_of(targets)
+  proof rule.order_is_ignored(@graph, @numbered(starters), members)
+  prove has_same_members(@numbered(targets), goals)
+  prove @reaches(starters, targets) == reaches(@graph, members, goals)
+  @check_reach(members, goals)
+  (members, goals)
+}
+
 fn Network.check_reach(self, starters: [Size], targets: [Size]) fails Problem<Name> {
+  proved require @graph.has_all(starters), @graph.has_all(targets)
   claim succeeds == reaches(@graph, starters, targets)
   claim if fails problem {
     problem is :out_of_reach(named)
@@ -68,6 +94,7 @@ fn Network.check_reach(self, starters: [Size], targets: [Size]) fails Problem<Na
 }
 
 fn Network.names_of(self, numbers: [Size]) -> List<Name> {
+  proved require @graph.has_all(numbers)
   claim @numbered(result) == numbers and @has_all(result)
   claim every name: Name {
     result.has(name) == (@numbers.has(name) and numbers.has(@number(name)))

@@ -13,6 +13,8 @@ pub type Graph {
   pub readonly incoming: List<List<Link>>,
 }
   claim @outgoing.size == @thresholds.size and @incoming.size == @thresholds.size
+  // This is why sums of weights fit in an i128.
+  claim @links.size <= Size.max_items()
   claim every link in @links { link.from < @thresholds.size and link.to < @thresholds.size }
   claim every j in 0..@links.size {
     every i in 0..j { @links[i] <= @links[j] }
@@ -22,7 +24,7 @@ pub type Graph {
   claim every node, links in @incoming { links == @links.filter(link => link.to == node) }
 
 pub fn Graph.new(take thresholds: List<Int>, take links: List<Link>) -> Graph {
-  require every link in links { link.from < thresholds.size and link.to < thresholds.size }
+  proved require every link in links { link.from < thresholds.size and link.to < thresholds.size }
   claim result.thresholds == old thresholds and is_permutation(result.links, old links)
 
   // With the links sorted, nothing that reads the graph can depend on the order that they came in.
@@ -38,6 +40,10 @@ pub fn Graph.new(take thresholds: List<Int>, take links: List<Link>) -> Graph {
 }
 
 pub fn Graph.size(self) -> Size { @thresholds.size }
+
+pub spec fn Graph.has_all(self, nodes: [Size]) -> Bool {
+  every node in nodes { node < @thresholds.size }
+}
 
 // The nodes whose thresholds are met before anyone has switched.
 pub fn Graph.eager_nodes(self) -> List<Size> {

@@ -1,7 +1,9 @@
 // Picks starters one at a time, each by how far it moves the network toward the targets. This only
 // decides how small the proposed set is. No rule depends on what it picks.
 
-import ./graph { Graph }
+import ./graph { Graph, Weight }
+import ./order { has_no_repeats }
+import ./rule { holds_all }
 import ./trial { Trial }
 
 // To rate a candidate, the search follows its cascade for a limited number of links, or else a
@@ -13,18 +15,25 @@ const min_lookahead = 64
 // Weight that doesn't yet meet a threshold may never be of use, so it's discounted.
 const partial_credit = 0.5
 
-type Search { trial: Trial, worths: List<F64>, lookahead: Int }
+type Search { trial: Trial, worths: List<F64>, lookahead: Size }
+  claim @worths.size == @trial.tally.is_on.size
+  claim every method { identical(@trial.tally.graph, old @trial.tally.graph) }
 
 // `picks_before` is how many picks the batch had when the node was rated.
 data Rating { node: Size, gain: F64, picks_before: Size }
 
 // Returns candidates that reach the targets, if any do, in the order that they were picked.
 pub fn pick_starters(graph: Graph, candidates: [Size], targets: [Size]) -> List<Size> {
+  proved require graph.has_all(candidates), graph.has_all(targets)
+  claim graph.has_all(result)
+
   worths = worths_toward(graph, targets)
   useful = candidates.filter(node => worths[node] > 0.0)
   lookahead = max(min_lookahead, shared_lookahead / max(useful.size, 1))
   var search = Search { trial: Trial(graph, targets), worths, lookahead }, picked = List<Size>()
   while not search.trial.has_reached_targets() {
+    invariant identical(search.trial.tally.graph, graph) and graph.has_all(picked)
+
     // A pick can raise the others' gains, so they're all rated afresh as the set grows by half.
     batch = search.pick_batch(useful, picked.size / 2 + 1)
     if batch.is_empty() { break }
@@ -37,6 +46,9 @@ pub fn pick_starters(graph: Graph, candidates: [Size], targets: [Size]) -> List<
 // Says how much it matters that each node switches: 1 for a target, less for a node that's further
 // from one, and 0 if it has no influence on any.
 fn worths_toward(graph: Graph, targets: [Size]) -> List<F64> {
+  proved require graph.has_all(targets)
+  claim result.size == graph.size()
+
   distances_to(graph, targets).map(found => {
     distance = found else return 0.0
     if distance == 0.0 { 1.0 } else { 0.1 / (distance * distance) }
@@ -45,6 +57,9 @@ fn worths_toward(graph: Graph, targets: [Size]) -> List<F64> {
 
 // The fewest links with some weight that lead from each node to a target, if any do.
 fn distances_to(graph: Graph, targets: [Size]) -> List<F64?> {
+  proved require graph.has_all(targets)
+  claim result.size == graph.size()
+
   var distances = List<F64?>.filled(graph.size(), none), queue = Deque<(Size, F64)>()
   for target in targets {
     distances[target] = 0.0
@@ -52,7 +67,11 @@ fn distances_to(graph: Graph, targets: [Size]) -> List<F64?> {
   }
 
   while queue.pop_front() is some((node, distance)) {
+    invariant every waiting in queue.items() { waiting.0 < graph.size() }
+
     for link in graph.incoming[node] {
+      invariant every waiting in queue.items() { waiting.0 < graph.size() }
+
       if link.weight == 0 or distances[link.from] is not none { continue }
       distances[link.from] = distance + 1.0
       queue.push_back((link.from, distance + 1.0))
@@ -64,14 +83,22 @@ fn distances_to(graph: Graph, targets: [Size]) -> List<F64?> {
 
 // Starts up to `count` of the candidates, best first, and returns them.
 fn Search.pick_batch(edit self, candidates: [Size], count: Int) -> List<Size> {
+  proved require @trial.tally.graph.has_all(candidates)
+  claim @trial.tally.graph.has_all(result)
+
   var queue = Heap<Rating>(), batch = List<Size>()
   for node in candidates {
+    invariant every rating in queue.items() { rating.node < @worths.size }
+
     if not @trial.tally.is_on[node] {
       queue.push(Rating { node, gain: @rate(node), picks_before: 0 }, is_better)
     }
   }
 
   while batch.size < count and not @trial.has_reached_targets() {
+    invariant every rating in queue.items() { rating.node < @worths.size }
+    invariant @trial.tally.graph.has_all(batch)
+
     best = queue.pop(is_better) else break
     if @trial.tally.is_on[best.node] { continue }
 
@@ -97,12 +124,18 @@ fn is_better(a: Rating, b: Rating) -> Bool {
 
 // Works out what starting this node would gain, and leaves the trial as it was.
 fn Search.rate(edit self, starter: Size) -> F64 {
+  proved require starter < @worths.size
+
   var ready: List<Size> = [starter], switched = List<Size>(), gain = 0.0, links_seen = 0, at = 0
   while ready.get(at) is some(node) {
+    invariant @trial.tally.graph.has_all(ready)
+    invariant holds_all(@trial.tally.is_on, switched) and has_no_repeats(switched)
+    invariant 0 <= links_seen <= if switched.is_empty() { 0 } else { Size.largest() }
+
     at += 1
     if @trial.tally.is_on[node] or @worths[node] == 0.0 { continue }
     links_seen += @trial.tally.graph.outgoing[node].size
-    if node != starter and links_seen > @lookahead { break }
+    if not switched.is_empty() and links_seen > @lookahead { break }
     gain += @gain_from(node)
     @trial.switch_on(node, edit ready)
     switched.push(node)
@@ -115,6 +148,8 @@ fn Search.rate(edit self, starter: Size) -> F64 {
 // What's gained by switching this one node: the worth of it that hasn't been credited yet, and
 // credit for bringing its neighbors closer to their thresholds.
 fn Search.gain_from(self, node: Size) -> F64 {
+  proved require node < @worths.size
+
   tally = @trial.tally
   var gain = @worths[node] * (1.0 - partial_credit * @progress(node, 0))
   for link in tally.graph.outgoing[node] {
@@ -128,7 +163,9 @@ fn Search.gain_from(self, node: Size) -> F64 {
 
 // The share of its threshold that a node would have with some extra weight, up to 1. The threshold
 // is above 0, since the node would otherwise have switched as the trial began.
-fn Search.progress(self, node: Size, extra: Int) -> F64 {
+fn Search.progress(self, node: Size, extra: Weight) -> F64 {
+  proved require node < @worths.size
+
   threshold = @trial.tally.graph.thresholds[node]
   F64(Int(min(@trial.tally.received[node] + extra, threshold))) / F64(threshold)
 }

@@ -7,6 +7,7 @@ import ./rule { are_all_needed, reaches }
 // Returns a few of the candidates that reach the targets, but not without any one of them. All the
 // candidates together have to reach the targets.
 pub fn propose(graph: Graph, candidates: [Size], targets: [Size]) -> List<Size> {
+  proved require graph.has_all(candidates), graph.has_all(targets)
   claim every member in result { candidates.has(member) }
   claim if reaches(graph, candidates, targets) { reaches(graph, result, targets) }
   claim if has_no_repeats(candidates) and has_no_repeats(targets) { has_no_repeats(result) }
@@ -29,6 +30,7 @@ pub fn propose(graph: Graph, candidates: [Size], targets: [Size]) -> List<Size> 
 // The search's picks only set the order in which candidates are dropped: first those that weren't
 // picked, and then the picks, from the last to the first. So bad picks can't make an answer wrong.
 fn worst_first(graph: Graph, candidates: [Size], targets: [Size]) -> List<Size> {
+  proved require graph.has_all(candidates), graph.has_all(targets)
   claim is_permutation(result, candidates)
 
   var ranks = List.filled(graph.size(), graph.size())

@@ -5,13 +5,20 @@ import ./order { has_no_repeats, is_ascending }
 import ./rule { are_all_needed, is_settled, is_subset, outcome, reaches }
 import ./trial { Trial }
 
+// How many more times the members can be halved, which limits the recursion's depth. No list has
+// more than 2^48 items.
+const max_halvings = 48
+
+type Halvings = Int where 0 <= it <= max_halvings
+
 // Returns some of `members` that reach the targets, but not without any one of them. All of
 // `members` together have to reach the targets. Given a choice, it drops the earlier ones.
 pub fn prune(graph: Graph, members: [Size], targets: [Size]) -> List<Size> {
+  proved require graph.has_all(members), graph.has_all(targets)
   claim is_pruned(graph, [], members, targets, result)
 
   var trial = Trial(graph, targets)
-  needed(edit trial, proof_only([]), members)
+  needed(edit trial, proof_only([]), members, max_halvings)
 }
 
 // Beside the `base` starters, `kept` does as well as all the members do, and has none to spare.
@@ -33,11 +40,17 @@ pub spec fn is_pruned(
 // Returns the members that are needed on top of the trial's own starters, and leaves the trial as
 // it was. The answer is what you'd get by trying to drop each member in turn, but halving lets
 // those tries share most of their work. This is Junker's QuickXplain.
-fn needed(edit trial: Trial, base: ProofOnly<List<Size>>, members: [Size]) -> List<Size> {
-  proved require trial.is_outcome_of(base)
+fn needed(
+  edit trial: Trial,
+  base: ProofOnly<List<Size>>,
+  members: [Size],
+  halvings: Halvings,
+) -> List<Size> {
+  proved require trial.is_outcome_of(base), members.size <= 1 << halvings
+  proved require trial.tally.graph.has_all(members)
   claim trial.is_like(old trial)
   claim is_pruned(trial.tally.graph, base, members, trial.targets, result)
-  decreases (members.size, 0)
+  decreases 2 * halvings
 
   if trial.has_reached_targets() { return [] }
   if members.size <= 1 { return copy members }
@@ -45,9 +58,8 @@ fn needed(edit trial: Trial, base: ProofOnly<List<Size>>, members: [Size]) -> Li
   early = members[..members.size / 2]
   late = members[members.size / 2..]
 
-  // allow(deep-input): each level halves the members
-  kept_early = needed_beside(edit trial, base, late, early)
-  kept_late = needed_beside(edit trial, base, kept_early, late)
+  kept_early = needed_beside(edit trial, base, late, early, halvings - 1)
+  kept_late = needed_beside(edit trial, base, kept_early, late, halvings - 1)
   proof halves_are_pruned(
     trial.tally.graph, base, early, late, trial.targets, kept_early, kept_late,
   )
@@ -59,11 +71,13 @@ fn needed_beside(
   base: ProofOnly<List<Size>>,
   others: [Size],
   members: [Size],
+  halvings: Halvings,
 ) -> List<Size> {
-  proved require trial.is_outcome_of(base)
+  proved require trial.is_outcome_of(base), members.size <= 1 << halvings
+  proved require trial.tally.graph.has_all(members), trial.tally.graph.has_all(others)
   claim trial.is_like(old trial)
   claim is_pruned(trial.tally.graph, base + others, members, trial.targets, result)
-  decreases (members.size, 1)
+  decreases 2 * halvings + 1
 
   spec graph = trial.tally.graph
   switched = trial.start(others)
@@ -73,7 +87,7 @@ fn needed_beside(
     rule.stays_within(graph, base + others, graph.thresholds.size, trial.tally.is_on)
   }
 
-  kept = needed(edit trial, proof_only(base + others), members)
+  kept = needed(edit trial, proof_only(base + others), members, halvings)
   trial.undo(switched)
   kept
 }

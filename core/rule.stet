@@ -22,7 +22,14 @@ pub spec fn holds_all(set: [Bool], nodes: [Size]) -> Bool {
 pub spec fn weight_from(graph: Graph, set: [Bool], node: Int) -> Int {
   opaque
 
-  claim result >= 0
+  claim 0 <= result <= graph.links.size * Int.max_value()
+
+  proof sum_bounds(
+    graph.links,
+    link => if link.to == node and is_in(set, link.from) { link.weight } else { 0 },
+    0,
+    Int.max_value(),
+  )
 
   graph.links.sum(link => if link.to == node and is_in(set, link.from) { link.weight } else { 0 })
 }

@@ -62,6 +62,7 @@ pub proof fn quiet_round_is_final(graph: Graph, starters: [Size], rounds: [Size?
 
 // Returns the round in which each node switches, if it does. Starters switch in round 0.
 pub fn switch_rounds(graph: Graph, starters: [Size]) -> List<Size?> {
+  proved require graph.has_all(starters)
   claim is_schedule(graph, starters, result)
 
   var tally = Tally(graph), rounds = List<Size?>.filled(graph.size(), none)
@@ -86,6 +87,10 @@ pub fn switch_rounds(graph: Graph, starters: [Size]) -> List<Size?> {
         and (first is none or is_first_round(graph, starters, node, first))
     }
 
+    // Each round after round 0 has switched someone, or else it would have been the last.
+    invariant round <= tally.is_on.count(is_on => is_on) + 1
+    invariant round == 0 or due_next.is_empty()
+
     spec before = tally
     spec now = switched_by(graph, starters, round)
     for at, node in due {
@@ -101,6 +106,10 @@ pub fn switch_rounds(graph: Graph, starters: [Size]) -> List<Size?> {
         tally.is_on[each] == (first is not none)
           and (first is none or is_first_round(graph, starters, each, first))
       }
+
+      invariant tally.is_on.count(is_on => is_on)
+        >= before.is_on.count(is_on => is_on)
+          + if round > 0 and not due_next.is_empty() { 1 } else { 0 }
 
       if tally.is_on[node] { continue }
       tally.switch_on(node, edit due_next)
@@ -161,10 +170,12 @@ pub fn supporters(graph: Graph, rounds: [Size?], node: Size, first: Int, end: In
 
 // Returns how much more weight a node needed, if it never switched.
 pub fn shortfall(graph: Graph, rounds: [Size?], node: Size) -> Int {
-  claim result
-    == graph.thresholds[node] - weight_from(graph, rounds.map(round => round is not none), node)
-
   spec set = rounds.map(round => round is not none)
+
+  require node < graph.size(), rounds.size == graph.size()
+  proved require weight_from(graph, set, node) < graph.thresholds[node]
+  claim result == graph.thresholds[node] - weight_from(graph, set, node)
+
   var lacking = graph.thresholds[node]
   for at, link in graph.incoming[node] {
     invariant lacking == graph.thresholds[node] - weight_along(graph.incoming[node][..at], set)

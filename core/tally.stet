@@ -72,6 +72,10 @@ pub fn Tally.switch_off(edit self, node: Size) {
 }
 
 spec fn weight_to(links: [Link], node: Int) -> Int {
+  claim 0 <= result <= links.size * Int.max_value()
+
+  proof sum_bounds(links, link => if link.to == node { link.weight } else { 0 }, 0, Int.max_value())
+
   links.sum(link => if link.to == node { link.weight } else { 0 })
 }
 

@@ -1,4 +1,5 @@
 import ./graph { Graph }
+import ./order { has_no_repeats }
 import ./rule { holds_all, is_in, is_settled, is_subset, outcome }
 import ./tally { Tally }
 
@@ -57,6 +58,7 @@ pub spec fn Trial.is_like(self, other: Trial) -> Bool {
 
 // The cascade that happens with no starters.
 pub fn Trial.new(graph: Graph, targets: [Size]) -> Trial {
+  proved require graph.has_all(targets)
   claim identical(result.tally.graph, graph) and result.targets == targets
   claim result.is_outcome_of([])
 
@@ -93,6 +95,8 @@ pub fn Trial.has_reached_targets(self) -> Bool {
 
 // Adds these starters, and follows the change until it stops. Returns every node that switched.
 pub fn Trial.start(edit self, starters: [Size]) -> List<Size> {
+  proved require @tally.graph.has_all(starters)
+
   spec graph = old @tally.graph
   spec before = old @tally
 
@@ -100,6 +104,7 @@ pub fn Trial.start(edit self, starters: [Size]) -> List<Size> {
     result.has(node) == (@tally.is_on[node] and not before.is_on[node])
   }
 
+  claim has_no_repeats(result) and graph.has_all(result)
   claim is_subset(before.is_on, @tally.is_on) and holds_all(@tally.is_on, starters)
 
   // It switches every node whose threshold it has met, and none that it didn't have to.
@@ -119,6 +124,7 @@ pub fn Trial.start(edit self, starters: [Size]) -> List<Size> {
       switched.has(each) == (@tally.is_on[each] and not before.is_on[each])
     }
 
+    invariant has_no_repeats(switched) and graph.has_all(switched)
     invariant is_subset(before.is_on, @tally.is_on)
     invariant every each in starters { is_in(@tally.is_on, each) or ready.has(each) }
     invariant every each in ready { starters.has(each) or @tally.is_met(each) }
@@ -152,6 +158,8 @@ pub fn Trial.start(edit self, starters: [Size]) -> List<Size> {
 
 // Takes one step of a cascade. The caller has to finish it or take it back.
 pub fn Trial.switch_on(edit self, node: Size, edit ready: List<Size>) {
+  proved require node < @tally.is_on.size, not @tally.is_on[node]
+
   @tally.switch_on(node, edit ready)
   proof count_left_after(@is_target, old @tally.is_on, node, true)
   if @is_target[node] { @targets_left -= 1 }
@@ -159,6 +167,7 @@ pub fn Trial.switch_on(edit self, node: Size, edit ready: List<Size>) {
 
 // Switches these nodes off again. Take back changes in the opposite order to how they were made.
 pub fn Trial.undo(edit self, switched: [Size]) {
+  proved require holds_all(@tally.is_on, switched), has_no_repeats(switched)
   claim every node in 0..@is_target.size {
     @tally.is_on[node] == ((old @tally.is_on)[node] and not switched.has(node))
   }
