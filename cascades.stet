@@ -3,8 +3,8 @@
 
 pub module
 
-// This covers everything that the package calls, too.
 must not panic
+must terminate
 
 part laws, meaning, naming, refusals, reordering, proofs/reordering
 

@@ -33,6 +33,7 @@ pub fn pick_starters(graph: Graph, candidates: [Size], targets: [Size]) -> List<
   var search = Search { trial: Trial(graph, targets), worths, lookahead }, picked = List<Size>()
   while not search.trial.has_reached_targets() {
     invariant identical(search.trial.tally.graph, graph) and graph.has_all(picked)
+    decreases search.trial.count_off()
 
     // A pick can raise the others' gains, so they're all rated afresh as the set grows by half.
     batch = search.pick_batch(useful, picked.size / 2 + 1)
@@ -68,8 +69,11 @@ fn distances_to(graph: Graph, targets: [Size]) -> List<F64?> {
 
   while queue.pop_front() is some((node, distance)) {
     invariant every waiting in queue.items() { waiting.0 < graph.size() }
+    decreases queue.size + distances.count(each => each is none)
 
+    spec work_left = queue.size + distances.count(each => each is none)
     for link in graph.incoming[node] {
+      invariant queue.size + distances.count(each => each is none) == work_left
       invariant every waiting in queue.items() { waiting.0 < graph.size() }
 
       if link.weight == 0 or distances[link.from] is not none { continue }
@@ -85,9 +89,11 @@ fn distances_to(graph: Graph, targets: [Size]) -> List<F64?> {
 fn Search.pick_batch(edit self, candidates: [Size], count: Int) -> List<Size> {
   proved require @trial.tally.graph.has_all(candidates)
   claim @trial.tally.graph.has_all(result)
+  claim @trial.count_off() <= (old @trial).count_off() - result.size
 
   var queue = Heap<Rating>(), batch = List<Size>()
   for node in candidates {
+    invariant @trial.is_like(old @trial)
     invariant every rating in queue.items() { rating.node < @worths.size }
 
     if not @trial.tally.is_on[node] {
@@ -98,15 +104,21 @@ fn Search.pick_batch(edit self, candidates: [Size], count: Int) -> List<Size> {
   while batch.size < count and not @trial.has_reached_targets() {
     invariant every rating in queue.items() { rating.node < @worths.size }
     invariant @trial.tally.graph.has_all(batch)
+    invariant @trial.count_off() <= (old @trial).count_off() - batch.size
+    decreases (queue.size, count_stale(queue.items(), batch.size))
 
+    spec stale = count_stale(queue.items(), batch.size)
     best = queue.pop(is_better) else break
+    prove count_stale(queue.items() + [best], batch.size) == stale
     if @trial.tally.is_on[best.node] { continue }
 
     // The batch's earlier picks may have done some of this one's work already.
     if best.picks_before < batch.size {
       fresh = Rating { node: best.node, gain: @rate(best.node), picks_before: batch.size }
       if fresh.gain < best.gain {
+        prove count_stale(queue.items() + [fresh], batch.size) < stale
         queue.push(fresh, is_better)
+        prove count_stale(queue.items(), batch.size) < stale
         continue
       }
     }
@@ -118,6 +130,11 @@ fn Search.pick_batch(edit self, candidates: [Size], count: Int) -> List<Size> {
   batch
 }
 
+// How many of the ratings were made before the latest pick.
+spec fn count_stale(ratings: [Rating], picks: Int) -> Int {
+  ratings.count(rating => rating.picks_before < picks)
+}
+
 fn is_better(a: Rating, b: Rating) -> Bool {
   a.gain > b.gain or (a.gain == b.gain and a.node < b.node)
 }
@@ -125,12 +142,19 @@ fn is_better(a: Rating, b: Rating) -> Bool {
 // Works out what starting this node would gain, and leaves the trial as it was.
 fn Search.rate(edit self, starter: Size) -> F64 {
   proved require starter < @worths.size
+  claim @trial.is_like(old @trial)
 
   var ready: List<Size> = [starter], switched = List<Size>(), gain = 0.0, links_seen = 0, at = 0
   while ready.get(at) is some(node) {
     invariant @trial.tally.graph.has_all(ready)
     invariant holds_all(@trial.tally.is_on, switched) and has_no_repeats(switched)
     invariant 0 <= links_seen <= if switched.is_empty() { 0 } else { Size.largest() }
+    invariant @trial.targets == old @trial.targets
+    invariant every each in 0..@worths.size {
+      (old @trial.tally.is_on)[each] == (@trial.tally.is_on[each] and not switched.has(each))
+    }
+
+    decreases (@trial.count_off(), ready.size - at)
 
     at += 1
     if @trial.tally.is_on[node] or @worths[node] == 0.0 { continue }

@@ -56,6 +56,9 @@ pub spec fn Trial.is_like(self, other: Trial) -> Bool {
     and @tally.is_on == other.tally.is_on
 }
 
+// How many nodes haven't switched.
+pub spec fn Trial.count_off(self) -> Int { @tally.is_on.count(is_on => not is_on) }
+
 // The cascade that happens with no starters.
 pub fn Trial.new(graph: Graph, targets: [Size]) -> Trial {
   proved require graph.has_all(targets)
@@ -105,6 +108,7 @@ pub fn Trial.start(edit self, starters: [Size]) -> List<Size> {
   }
 
   claim has_no_repeats(result) and graph.has_all(result)
+  claim @count_off() == (old self).count_off() - result.size
   claim is_subset(before.is_on, @tally.is_on) and holds_all(@tally.is_on, starters)
 
   // It switches every node whose threshold it has met, and none that it didn't have to.
@@ -125,6 +129,7 @@ pub fn Trial.start(edit self, starters: [Size]) -> List<Size> {
     }
 
     invariant has_no_repeats(switched) and graph.has_all(switched)
+    invariant @count_off() == (old self).count_off() - switched.size
     invariant is_subset(before.is_on, @tally.is_on)
     invariant every each in starters { is_in(@tally.is_on, each) or ready.has(each) }
     invariant every each in ready { starters.has(each) or @tally.is_met(each) }
@@ -138,7 +143,7 @@ pub fn Trial.start(edit self, starters: [Size]) -> List<Size> {
       }
     }
 
-    decreases (@tally.is_on.count(is_on => not is_on), ready.size)
+    decreases (@count_off(), ready.size)
 
     if @tally.is_on[node] { continue }
     prove every set: List<Bool> {
