@@ -19,8 +19,7 @@ type Search { trial: Trial, worths: List<F64>, lookahead: Size }
   claim @worths.size == @trial.tally.is_on.size
   claim every method { identical(@trial.tally.graph, old @trial.tally.graph) }
 
-// `picks_before` is how many picks the batch had when the node was rated.
-data Rating { node: Size, gain: F64, picks_before: Size }
+data Rating { node: Size, gain: F64 }
 
 // Returns candidates that reach the targets, if any do, in the order that they were picked.
 pub fn pick_starters(graph: Graph, candidates: [Size], targets: [Size]) -> List<Size> {
@@ -31,9 +30,9 @@ pub fn pick_starters(graph: Graph, candidates: [Size], targets: [Size]) -> List<
   useful = candidates.filter(node => worths[node] > 0.0)
   lookahead = max(min_lookahead, shared_lookahead / max(useful.size, 1))
   var search = Search { trial: Trial(graph, targets), worths, lookahead }, picked = List<Size>()
-  while not search.trial.has_reached_targets() {
+  while picked.size < useful.size and not search.trial.has_reached_targets() {
     invariant identical(search.trial.tally.graph, graph) and graph.has_all(picked)
-    decreases search.trial.count_off()
+    decreases useful.size - picked.size
 
     // A pick can raise the others' gains, so they're all rated afresh as the set grows by half.
     batch = search.pick_batch(useful, picked.size / 2 + 1)
@@ -61,24 +60,24 @@ fn distances_to(graph: Graph, targets: [Size]) -> List<F64?> {
   proved require graph.has_all(targets)
   claim result.size == graph.size()
 
-  var distances = List<F64?>.filled(graph.size(), none), queue = Deque<(Size, F64)>()
+  var distances = List<F64?>.filled(graph.size(), none), found = List<(Size, F64)>()
   for target in targets {
+    if distances[target] is not none { continue }
     distances[target] = 0.0
-    queue.push_back((target, 0.0))
+    found.push((target, 0.0))
   }
 
-  while queue.pop_front() is some((node, distance)) {
-    invariant every waiting in queue.items() { waiting.0 < graph.size() }
-    decreases queue.size + distances.count(each => each is none)
+  // Each node is found at most once.
+  for at in 0..graph.size() {
+    invariant every each in found { each.0 < graph.size() }
 
-    spec work_left = queue.size + distances.count(each => each is none)
+    (node, distance) = found.get(at) else break
     for link in graph.incoming[node] {
-      invariant queue.size + distances.count(each => each is none) == work_left
-      invariant every waiting in queue.items() { waiting.0 < graph.size() }
+      invariant every each in found { each.0 < graph.size() }
 
       if link.weight == 0 or distances[link.from] is not none { continue }
       distances[link.from] = distance + 1.0
-      queue.push_back((link.from, distance + 1.0))
+      found.push((link.from, distance + 1.0))
     }
   }
 
@@ -89,40 +88,19 @@ fn distances_to(graph: Graph, targets: [Size]) -> List<F64?> {
 fn Search.pick_batch(edit self, candidates: [Size], count: Int) -> List<Size> {
   proved require @trial.tally.graph.has_all(candidates)
   claim @trial.tally.graph.has_all(result)
-  claim @trial.count_off() <= (old @trial).count_off() - result.size
 
   var queue = Heap<Rating>(), batch = List<Size>()
   for node in candidates {
-    invariant @trial.is_like(old @trial)
     invariant every rating in queue.items() { rating.node < @worths.size }
 
-    if not @trial.tally.is_on[node] {
-      queue.push(Rating { node, gain: @rate(node), picks_before: 0 }, is_better)
-    }
+    if not @trial.tally.is_on[node] { queue.push(@rate(node), is_better) }
   }
 
   while batch.size < count and not @trial.has_reached_targets() {
     invariant every rating in queue.items() { rating.node < @worths.size }
     invariant @trial.tally.graph.has_all(batch)
-    invariant @trial.count_off() <= (old @trial).count_off() - batch.size
-    decreases (queue.size, count_stale(queue.items(), batch.size))
 
-    spec stale = count_stale(queue.items(), batch.size)
-    best = queue.pop(is_better) else break
-    prove count_stale(queue.items() + [best], batch.size) == stale
-    if @trial.tally.is_on[best.node] { continue }
-
-    // The batch's earlier picks may have done some of this one's work already.
-    if best.picks_before < batch.size {
-      fresh = Rating { node: best.node, gain: @rate(best.node), picks_before: batch.size }
-      if fresh.gain < best.gain {
-        prove count_stale(queue.items() + [fresh], batch.size) < stale
-        queue.push(fresh, is_better)
-        prove count_stale(queue.items(), batch.size) < stale
-        continue
-      }
-    }
-
+    best = @pop_best(edit queue) else break
     _ = @trial.start([best.node])
     batch.push(best.node)
   }
@@ -130,9 +108,26 @@ fn Search.pick_batch(edit self, candidates: [Size], count: Int) -> List<Size> {
   batch
 }
 
-// How many of the ratings were made before the latest pick.
-spec fn count_stale(ratings: [Rating], picks: Int) -> Int {
-  ratings.count(rating => rating.picks_before < picks)
+// Takes the best node that hasn't switched. The batch's earlier picks may have done some of its
+// work already, so it's rated again, and goes back in the queue if it has got worse.
+fn Search.pop_best(edit self, edit queue: Heap<Rating>) -> Rating? {
+  proved require every rating in queue.items() { rating.node < @worths.size }
+  claim every rating in queue.items() { rating.node < @worths.size }
+  claim if result is some(best) { best.node < @worths.size }
+
+  stale_count = queue.size
+  for _ in 0..stale_count {
+    invariant every rating in queue.items() { rating.node < @worths.size }
+
+    best = try queue.pop(is_better)
+    if @trial.tally.is_on[best.node] { continue }
+    fresh = @rate(best.node)
+    if fresh.gain >= best.gain { return fresh }
+    queue.push(fresh, is_better)
+  }
+
+  // Every rating that's left is fresh by now.
+  queue.pop(is_better)
 }
 
 fn is_better(a: Rating, b: Rating) -> Bool {
@@ -140,7 +135,7 @@ fn is_better(a: Rating, b: Rating) -> Bool {
 }
 
 // Works out what starting this node would gain, and leaves the trial as it was.
-fn Search.rate(edit self, starter: Size) -> F64 {
+fn Search.rate(edit self, starter: Size) -> Rating {
   proved require starter < @worths.size
   claim @trial.is_like(old @trial)
 
@@ -154,7 +149,7 @@ fn Search.rate(edit self, starter: Size) -> F64 {
       (old @trial.tally.is_on)[each] == (@trial.tally.is_on[each] and not switched.has(each))
     }
 
-    decreases (@trial.count_off(), ready.size - at)
+    decreases (@trial.nodes_left, ready.size - at)
 
     at += 1
     if @trial.tally.is_on[node] or @worths[node] == 0.0 { continue }
@@ -166,7 +161,7 @@ fn Search.rate(edit self, starter: Size) -> F64 {
   }
 
   @trial.undo(switched)
-  gain
+  Rating { node: starter, gain }
 }
 
 // What's gained by switching this one node: the worth of it that hasn't been credited yet, and

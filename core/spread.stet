@@ -90,7 +90,7 @@ pub fn switch_rounds(graph: Graph, starters: [Size]) -> List<Size?> {
     // Each round after round 0 has switched someone, or else it would have been the last.
     invariant round <= tally.is_on.count(is_on => is_on) + 1
     invariant round == 0 or due_next.is_empty()
-    decreases graph.size() + 1 - round
+    decreases Size.largest() - round
 
     spec before = tally
     spec now = switched_by(graph, starters, round)

@@ -9,12 +9,14 @@ pub type Trial {
   pub readonly tally: Tally,
   pub readonly targets: ProofOnly<List<Size>>,
   is_target: List<Bool>,
-  // The number of targets that haven't switched.
+  // The numbers of nodes and of targets that haven't switched.
+  pub readonly nodes_left: Size,
   targets_left: Int,
 }
   claim @is_target.size == @tally.is_on.size
   claim every target in @targets { target < @is_target.size }
   claim every node in 0..@is_target.size { @is_target[node] == @targets.has(node) }
+  claim @nodes_left == @tally.is_on.count(is_on => not is_on)
   claim @targets_left == count_left(@is_target, @tally.is_on)
   claim every method {
     identical(@tally.graph, old @tally.graph) and @targets == old @targets
@@ -56,9 +58,6 @@ pub spec fn Trial.is_like(self, other: Trial) -> Bool {
     and @tally.is_on == other.tally.is_on
 }
 
-// How many nodes haven't switched.
-pub spec fn Trial.count_off(self) -> Int { @tally.is_on.count(is_on => not is_on) }
-
 // The cascade that happens with no starters.
 pub fn Trial.new(graph: Graph, targets: [Size]) -> Trial {
   proved require graph.has_all(targets)
@@ -78,6 +77,7 @@ pub fn Trial.new(graph: Graph, targets: [Size]) -> Trial {
     tally: Tally(graph),
     targets: proof_only(targets),
     is_target,
+    nodes_left: graph.size(),
     targets_left: is_target.count(each => each),
   }
 
@@ -108,7 +108,6 @@ pub fn Trial.start(edit self, starters: [Size]) -> List<Size> {
   }
 
   claim has_no_repeats(result) and graph.has_all(result)
-  claim @count_off() == (old self).count_off() - result.size
   claim is_subset(before.is_on, @tally.is_on) and holds_all(@tally.is_on, starters)
 
   // It switches every node whose threshold it has met, and none that it didn't have to.
@@ -129,7 +128,6 @@ pub fn Trial.start(edit self, starters: [Size]) -> List<Size> {
     }
 
     invariant has_no_repeats(switched) and graph.has_all(switched)
-    invariant @count_off() == (old self).count_off() - switched.size
     invariant is_subset(before.is_on, @tally.is_on)
     invariant every each in starters { is_in(@tally.is_on, each) or ready.has(each) }
     invariant every each in ready { starters.has(each) or @tally.is_met(each) }
@@ -143,7 +141,7 @@ pub fn Trial.start(edit self, starters: [Size]) -> List<Size> {
       }
     }
 
-    decreases (@count_off(), ready.size)
+    decreases (@nodes_left, ready.size)
 
     if @tally.is_on[node] { continue }
     prove every set: List<Bool> {
@@ -164,9 +162,11 @@ pub fn Trial.start(edit self, starters: [Size]) -> List<Size> {
 // Takes one step of a cascade. The caller has to finish it or take it back.
 pub fn Trial.switch_on(edit self, node: Size, edit ready: List<Size>) {
   proved require node < @tally.is_on.size, not @tally.is_on[node]
+  claim @nodes_left == old @nodes_left - 1
 
   @tally.switch_on(node, edit ready)
   proof count_left_after(@is_target, old @tally.is_on, node, true)
+  @nodes_left -= 1
   if @is_target[node] { @targets_left -= 1 }
 }
 
@@ -183,6 +183,7 @@ pub fn Trial.undo(edit self, switched: [Size]) {
     }
 
     @tally.switch_off(node)
+    @nodes_left += 1
     if @is_target[node] { @targets_left += 1 }
   }
 }
