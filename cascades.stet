@@ -5,6 +5,7 @@ pub module
 
 must not panic
 must terminate
+must be proved
 
 part laws, meaning, naming, refusals, reordering, proofs/reordering
 

@@ -58,7 +58,37 @@ pub proof fn more_starters_never_hurt<Name: Key + Ordered + Copy + Owned>(
   }
 }
 
+// The searches claim that their sets `reach` the targets. That means just what a caller would
+// check: spreading from the set leaves no target short.
+pub proof fn reaching_is_what_spread_shows<Name: Key + Ordered + Copy + Owned>(
+  network: Network<Name>,
+  starters: [Name],
+  targets: [Name],
+) {
+  claim if network.spread(starters) returns shown {
+    network.reaches(starters, targets) == every target in targets {
+      shown.fates.get(target) is some(fate) and fate is not :fell_short(_)
+    }
+  }
+
+  if network.spread(starters) returns shown {
+    prove every target in targets {
+      network.ever_switches(starters, target)
+        == (shown.fates.get(target) is some(fate) and fate is not :fell_short(_))
+    } by {
+      spec round: Int = if shown.fates.get(target) is some(:switched(switch)) {
+        switch.round
+      } else {
+        0
+      }
+
+      rule.outcome_is_final(network.graph, network.numbered(starters), round)
+    }
+  }
+}
+
 // The order of the nodes, the edges and the starters doesn't change who switches in which round.
+// reordering.stet shows that it doesn't change any call's answer either.
 pub proof fn input_order_is_ignored<Name: Key + Ordered + Copy + Owned>(
   a: Network<Name>,
   b: Network<Name>,

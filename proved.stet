@@ -34,6 +34,7 @@ fn use_all<Name: Key + Ordered + Copy + Owned>(
     names,
     0,
   )
+  proof cascades.reaching_is_what_spread_shows(network, names, names)
   proof cascades.building_ignores_order(nodes, nodes, edges, edges)
   proof cascades.spread_ignores_order(network, names, names)
   proof cascades.search_ignores_order(network, names, names)
