@@ -68,7 +68,6 @@ pub fn Network.new(nodes: [Node<Name>], edges: [Edge<Name>]) -> Network<Name> fa
   var numbers = Map<Name, Size>()
   for number, name in names {
     invariant numbers.keys() == names[..number]
-    invariant every earlier in 0..number { numbers.get(names[earlier]) == earlier }
     invariant every known, at in numbers { at < number and names[at] == known }
 
     numbers[name] = number
@@ -193,7 +192,6 @@ pub fn Network.find_starters_among(self, candidates: [Name], targets: [Name]) ->
   proposal.sort()
   starters = @names_of(proposal)
   prove every number in proposal { allowed.has(number) }
-  prove every name in starters { @names.has(name) and allowed.has(@number(name)) }
   prove if targets.all(name => candidates.has(name)) {
     every goal in goals { allowed.has(goal) }
   }

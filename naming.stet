@@ -16,7 +16,6 @@ fn Network.names_by_round(self, switched_in: [Size?]) -> List<List<Name>> {
 
   var rounds: List<List<Name>> = [[]]
   for number, name in @names {
-    invariant not rounds.is_empty() and (rounds.size == 1 or not rounds[rounds.size - 1].is_empty())
     invariant every names in rounds { is_ascending(names) }
     invariant every names in rounds {
       every each in names { @number(each) < number }
@@ -70,7 +69,6 @@ fn Network.checked_numbers(self, starters: [Name], targets: [Name]) -> (List<Siz
   goals = @sorted_numbers_of(targets)
   proof rule.order_is_ignored(@graph, @numbered(starters), members)
   prove has_same_members(@numbered(targets), goals)
-  prove @reaches(starters, targets) == reaches(@graph, members, goals)
   @check_reach(members, goals)
   (members, goals)
 }
@@ -202,7 +200,6 @@ fn links_for<Name: Key + Ordered + Copy + Owned>(
 
   var links = List<Link>(), unknown = List<Name>()
   for at, edge in edges {
-    invariant unknown.is_empty() == every done in 0..at { is_linkable(edges[done], numbers) }
     invariant if unknown.is_empty() { links == edges[..at].map(each => link_for(each, numbers)) }
     invariant every name: Name {
       unknown.has(name)

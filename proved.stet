@@ -22,7 +22,8 @@ fn use_all<Name: Key + Ordered + Copy + Owned>(
   _ = network.find_starters(names)
   _ = network.prune(names, names)
 
-  // These steps prove nothing new, but they have the laws proved for this type of name too.
+  // These steps prove nothing new, but they have the laws proved for this type of name too. Each
+  // needs a comment, or `stet prove --prune` removes it.
   proof cascades.input_order_is_ignored(
     network,
     network,
@@ -34,12 +35,23 @@ fn use_all<Name: Key + Ordered + Copy + Owned>(
     names,
     0,
   )
+
+  // What reaching a target means.
   proof cascades.reaching_is_what_spread_shows(network, names, names)
+
+  // The order of nodes and edges.
   proof cascades.building_ignores_order(nodes, nodes, edges, edges)
+
+  // The order of starters.
   proof cascades.spread_ignores_order(network, names, names)
+
+  // The order of a search's input. This uses the law of `find_starters_among` too.
   proof cascades.search_ignores_order(network, names, names)
+
+  // The order of a prune's input.
   proof cascades.prune_ignores_order(network, names, names, names, names)
   if names.first() is some(name) {
+    // Adding starters.
     proof cascades.more_starters_never_hurt(network, [], names, name, 0)
   }
 }

@@ -66,6 +66,4 @@ pub proof fn same_graph(a: Graph, b: Graph) {
   claim identical(a, b)
 
   permutation_sorted(a.links, b.links, (x, y) => x < y)
-  prove identical(a.outgoing, b.outgoing)
-  prove identical(a.incoming, b.incoming)
 }

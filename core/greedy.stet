@@ -31,7 +31,6 @@ pub fn pick_starters(graph: Graph, candidates: [Size], targets: [Size]) -> List<
   lookahead = max(min_lookahead, shared_lookahead / max(useful.size, 1))
   var search = Search { trial: Trial(graph, targets), worths, lookahead }, picked = List<Size>()
   while picked.size < useful.size and not search.trial.has_reached_targets() {
-    invariant identical(search.trial.tally.graph, graph) and graph.has_all(picked)
     decreases useful.size - picked.size
 
     // A pick can raise the others' gains, so they're all rated afresh as the set grows by half.
@@ -97,9 +96,6 @@ fn Search.pick_batch(edit self, candidates: [Size], count: Int) -> List<Size> {
   }
 
   while batch.size < count and not @trial.has_reached_targets() {
-    invariant every rating in queue.items() { rating.node < @worths.size }
-    invariant @trial.tally.graph.has_all(batch)
-
     best = @pop_best(edit queue) else break
     _ = @trial.start([best.node])
     batch.push(best.node)
@@ -143,8 +139,6 @@ fn Search.rate(edit self, starter: Size) -> Rating {
   while ready.get(at) is some(node) {
     invariant @trial.tally.graph.has_all(ready)
     invariant holds_all(@trial.tally.is_on, switched) and has_no_repeats(switched)
-    invariant 0 <= links_seen <= if switched.is_empty() { 0 } else { Size.largest() }
-    invariant @trial.targets == old @trial.targets
     invariant every each in 0..@worths.size {
       (old @trial.tally.is_on)[each] == (@trial.tally.is_on[each] and not switched.has(each))
     }

@@ -19,6 +19,4 @@ pub spec fn has_same_members<Item: Exact + Equal>(a: [Item], b: [Item]) -> Bool 
 pub proof fn ascending_is_unique<Item: Exact + Equal + Ordered>(a: [Item], b: [Item]) {
   require is_ascending(a), is_ascending(b), has_same_members(a, b)
   claim identical(a, b)
-
-  same_members_sorted(a, b, (x, y) => x < y)
 }

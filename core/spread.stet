@@ -35,13 +35,8 @@ pub proof fn read_schedule(graph: Graph, starters: [Size], rounds: [Size?], roun
       and is_in(outcome(graph, starters), node) == (rounds[node] is not none)
   } by {
     rule.outcome_is_final(graph, starters, round)
-    if rounds[node] is some(first) {
-      rule.outcome_is_final(graph, starters, first)
-      if first <= round {
-        rule.more_starters_or_rounds(graph, starters, starters, first, round)
-      } else {
-        rule.more_starters_or_rounds(graph, starters, starters, round, first - 1)
-      }
+    if rounds[node] is some(first) and first > round {
+      rule.more_starters_or_rounds(graph, starters, starters, round, first - 1)
     }
   }
 }
@@ -55,6 +50,8 @@ pub proof fn quiet_round_is_final(graph: Graph, starters: [Size], rounds: [Size?
   spec before = switched_by(graph, starters, round - 1)
   read_schedule(graph, starters, rounds, round - 1)
   read_schedule(graph, starters, rounds, round)
+
+  // A node whose threshold was met would have switched in this round.
   prove is_settled(graph, before)
   rule.more_starters_or_rounds(graph, starters, starters, 0, round - 1)
   rule.stays_within(graph, starters, graph.thresholds.size, before)
@@ -154,7 +151,7 @@ pub fn supporters(graph: Graph, rounds: [Size?], node: Size, first: Int, end: In
 
   var found = List<Size>()
   for at, link in graph.incoming[node] {
-    invariant is_ascending(found)
+    // The links are sorted, so a repeat can only be of the last node that was found.
     invariant every each in found { at > 0 and each <= links[at - 1].from }
     invariant every other: Size {
       found.has(other)

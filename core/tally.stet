@@ -40,14 +40,6 @@ pub fn Tally.switch_on(edit self, node: Size, edit ready: List<Size>) {
       @received[to] == (old @received)[to] + weight_to(links[..at], to)
     }
 
-    invariant every to in 0..@received.size { @received[to] >= (old @received)[to] }
-    invariant every other: Size {
-      ready.has(other)
-        == ((old ready).has(other)
-          or (other < @received.size
-            and (old @received)[other] < @graph.thresholds[other] <= @received[other]))
-    }
-
     before = @received[link.to]
     @received[link.to] = before + link.weight
     if before < @graph.thresholds[link.to] <= @received[link.to] { ready.push(link.to) }

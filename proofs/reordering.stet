@@ -20,9 +20,6 @@ proof fn same_network<Name: Key + Ordered + Copy + Owned>(
 
   order.ascending_is_unique(a.names, b.names)
   prove identical(a.numbers.entry_list(), b.numbers.entry_list())
-  prove identical(a.numbers, b.numbers)
-  prove a.graph.thresholds == b.graph.thresholds
-  prove is_permutation(a.graph.links, b.graph.links)
   graph.same_graph(a.graph, b.graph)
 }
 
@@ -95,7 +92,6 @@ proof fn same_verdict<Name: Key + Ordered + Copy + Owned>(
   }
 
   rule.order_is_ignored(network.graph, network.numbered(starters_a), network.numbered(starters_b))
-  prove has_same_members(network.numbered(targets_a), network.numbered(targets_b))
   prove has_same_members(starters_a + targets_a, starters_b + targets_b)
 }
 
@@ -109,9 +105,6 @@ proof fn same_rounds<Name: Key + Ordered + Copy + Owned>(a: [List<Name>], b: [Li
 
   claim identical(a, b)
 
-  prove if a.size > 1 { a[a.size - 1].has(a[a.size - 1][0]) }
-  prove if b.size > 1 { b[b.size - 1].has(b[b.size - 1][0]) }
-  prove a.size == b.size
   prove every round in 0..a.size { identical(a[round], b[round]) } by {
     order.ascending_is_unique(a[round], b[round])
   }
