@@ -20,5 +20,6 @@
 - An edge from a node to itself, or with a weight of 0, is accepted and never counts.
 - Repeating a starter, a candidate, a target, or a node with the same threshold changes nothing.
 - `rounds` always has round 0, even with no starters, and ends with the last round in which a node switched.
-- If the input has several faults of one kind, the `Problem` names the one that sorts first. `out_of_reach` names every target that's missed.
+- If the input has several faults of one kind, the `Problem` names the one that sorts first, whichever list it's in. `out_of_reach` names every target that's missed.
+- If it has faults of several kinds, they're reported in this order: two thresholds for a node, a negative weight, an unknown name, and targets that are out of reach.
 - `prune` tries to drop the starters in order of name.

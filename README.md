@@ -52,19 +52,28 @@ A proposed set has no member to spare, but a different set may be smaller. On ra
 With a million nodes and eight million edges, building a network took about 4 s and `spread` 1.5 s. At worst, a search or a prune runs a whole cascade for each starter. On a random network where every node is a target and needs half of its neighbors' weight, `find_starters` took 0.2 s for 10,000 nodes and 50 s for 100,000, and pruning from all the nodes took three to five times as long.
 
 ## What's proved
-These are proved for Text and Int names, of every call that returns.
+These are proved for Text and Int names, and for all weights and thresholds.
 - A network is refused only for the faults above, and otherwise has just the nodes and edges that you gave.
-- A node switches in the first round when the weight from already switched neighbors meets its threshold, and `spread` lists it in that round and no other.
-- `tipped_by` and `helped_by` name exactly the neighbors whose weight counted, and a shortfall is exact.
+- A node switches in the first round when the weight from already switched neighbors meets its threshold, and `spread` lists it in that round and no other. There's always a round 0, and no other round is empty.
+- `fates` has just the network's nodes. `tipped_by` and `helped_by` name exactly the neighbors whose weight counted, and a shortfall is exact.
 - Adding starters never stops or delays a node.
-- The order of the nodes, edges and starters doesn't change who switches in which round.
-- A proposed or pruned set uses only the nodes that you allowed, reaches every target, and fails without any one member. It's refused only if a name is unknown or no such set exists.
+- A proposed or pruned set uses only the nodes that you allowed. If you `spread` from it, every target switches, and without any one member, some target doesn't. It's refused only if a name is unknown or no such set exists.
 - `find_starters` never proposes more starters than there are targets.
+- The order of the nodes, edges, starters, candidates and targets changes no outcome, proposal, pruned set or refusal. Nor does repeating any of them but an edge.
+- Every list of names that you get back is sorted and has no repeats, as are the keys of `fates`.
+- A `Problem` reports a fault that your input really has, and of several of that kind, the one that sorts first. `out_of_reach` names exactly the targets that are missed.
+- `both_ways` returns your edges, and then the opposite of each with the same weight.
+- Every call ends, and none panics. So your program can say `must terminate` and `must not panic`.
 
-laws.stet and the claims in cascades.stet state these, in terms that meaning.stet and core/rule.stet define.
+The claims are in cascades.stet, laws.stet and reordering.stet, in terms that meaning.stet, refusals.stet, core/rule.stet and core/order.stet define. `stet prove --list-claims` lists them.
+
+### Where the proofs stop
+- They don't cover other types of name. To rely on a rule for yours, claim it on a function of your own that calls the package.
+- They don't say how long a call takes, or that it won't run out of memory.
+- They assume the claims of Stet's standard library, some of which its authors haven't proved, and that a Map's hash table can't affect an answer.
 
 ## What's only tested
-- Input order doesn't change which set is proposed or kept, or how an outcome is laid out.
-- Lists of names are sorted and have no repeats, and a `Problem` names the right nodes.
-- How small the proposals are, and `both_ways`.
-- Calls finish and don't panic, even with the largest weights. Some indexes and sums are checked at run time.
+- How small the proposals are, beyond having no member to spare.
+- Which starter `prune` drops when it has a choice.
+- The wording of a `Problem`.
+- Real sizes: test/large.stet runs networks of up to 200,000 nodes. The times above were measured by hand.
