@@ -4,8 +4,6 @@
 pub module
 
 must not panic
-must terminate
-must be proved
 
 part laws, meaning, naming, refusals, reordering, proofs/reordering
 

@@ -1,6 +1,11 @@
 // This file is only here for its proofs. A generic function is proved for the types that it's
 // called with, so these call each one with Text names and with Int names.
 
+// These cover the whole package. In cascades.stet, either would make `stet add` warn of some guards
+// that are proved.
+must terminate
+must be proved
+
 import ./cascades { Edge, Network, Node, both_ways }
 
 pub fn use_text_names(nodes: [Node<Text>], edges: [Edge<Text>], some_names: [Text]) {
