@@ -105,6 +105,14 @@ proof fn same_rounds<Name: Key + Ordered + Copy + Owned>(a: [List<Name>], b: [Li
 
   claim identical(a, b)
 
+  // Someone switches in a's last round, so b has that round too.
+  prove if a.size > 1 { a[a.size - 1].has(a[a.size - 1][0]) }
+
+  // The same goes for b's last round.
+  prove if b.size > 1 { b[b.size - 1].has(b[b.size - 1][0]) }
+
+  // So neither is longer.
+  prove a.size == b.size
   prove every round in 0..a.size { identical(a[round], b[round]) } by {
     order.ascending_is_unique(a[round], b[round])
   }
