@@ -2,6 +2,9 @@
 // uses it, in order of path. This one sorts before the demo, and uses every claim with both types
 // of name, so the list shows both.
 
+must terminate
+must be proved
+
 import /proved
 
 fn main() {
