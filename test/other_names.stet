@@ -13,8 +13,13 @@ fn check(is_right: Bool, what: Str) {
   if not is_right { fail WrongAnswer { what } }
 }
 
-// Makes every call, on two names that are given in order.
+// One function can't fail with the Problems of several types of name, so they're caught here.
 fn check_names<Name: Key + Ordered + Copy + Owned>(first: Name, second: Name) {
+  check_calls(first, second) catch cascades.Problem(_) { check(false, "no call is refused") }
+}
+
+// Makes every call, on two names that are given in order.
+fn check_calls<Name: Key + Ordered + Copy + Owned>(first: Name, second: Name) {
   nodes = [second, first, second].map(name => Node<Name> { name, threshold: 1 })
   network = Network(nodes, both_ways([Edge<Name> { from: first, to: second }]))
   check(network.names == [first, second], "the names are sorted")
@@ -23,4 +28,20 @@ fn check_names<Name: Key + Ordered + Copy + Owned>(first: Name, second: Name) {
   check(network.prune(network.names, network.names) == [second], "the first starter is dropped")
 }
 
-fn main() { check_names<List<Text>>(["site"], ["site", "rack"]) }
+data Route { stops: List<Text> }
+
+Route is Ordered
+
+type Title = Text where 1 <= it.size <= 80
+
+// These cover the usual ways to make a type that sorts. The nested ones are the hardest to prove.
+fn main() {
+  check_names<Char>('a', 'b')
+  check_names<Title>("a", "b")
+  check_names<[u8; 16]>([0; 16], [255; 16])
+  check_names<(Int, Int)>((0, 9), (1, -9))
+  check_names<List<Text>>(["site"], ["site", "rack"])
+  check_names<List<(Text, Int)>>([("a", 2)], [("b", 1)])
+  check_names<List<List<Text>>>([], [[]])
+  check_names<Route>(Route { stops: ["a", "z"] }, Route { stops: ["b"] })
+}
