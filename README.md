@@ -68,7 +68,7 @@ These are proved for Text and Int names, and for all weights and thresholds.
 The claims are in cascades.stet, laws.stet and reordering.stet, in terms that meaning.stet, refusals.stet, core/rule.stet and core/order.stet define. `stet prove --list-claims` lists them.
 
 ### Where the proofs stop
-- They don't cover other types of name. To rely on a rule for yours, claim it on a function of your own that calls the package.
+- For another type of name, your own `stet prove` or `stet release` has to prove some of the claims again. test/other_names.stet shows that this succeeds for characters, tuples, arrays, nested lists and records. The laws in laws.stet and reordering.stet aren't proved for those, so to rely on one, claim it on a function of your own that calls the package.
 - They don't say how long a call takes, or that it won't run out of memory.
 - They assume the claims of Stet's standard library, some of which its authors haven't proved, and that a Map's hash table can't affect an answer.
 

@@ -8,7 +8,7 @@ must not panic
 part laws, meaning, naming, refusals, reordering, proofs/reordering
 
 import ./core/graph { Graph, Link }
-import ./core/order { has_same_members, is_ascending }
+import ./core/order { has_no_repeats, has_same_members, is_ascending, never_falls }
 import ./core/propose { propose }
 import ./core/prune { prune }
 import ./core/rule { are_all_needed, is_in, outcome, reaches, switched_by, weight_from }

@@ -150,27 +150,36 @@ fn distinct_nodes<Name: Key + Ordered + Copy + Owned>(nodes: [Node<Name>]) -> Li
     }
   }
 
-  var distinct = List<Node<Name>>()
-  sorted = nodes.sorted_by(node => node.name)
-  for at, node in sorted {
-    invariant every j in 0..distinct.size {
-      every i in 0..j { distinct[i].name < distinct[j].name }
+  var thresholds = Map<Name, Int>(), conflicts = List<Name>()
+  for at, node in nodes {
+    invariant every name, threshold in thresholds { nodes.has(Node { name, threshold }) }
+    invariant every name in conflicts { has_two_thresholds(nodes, name) }
+    invariant every done in nodes[..at] {
+      thresholds.get(done.name) == done.threshold or conflicts.has(done.name)
     }
 
-    invariant every done in 0..at { distinct.has(sorted[done]) }
-    invariant every kept in distinct { nodes.has(kept) }
-    invariant every kept in distinct {
-      every later in at..sorted.size { kept.name <= sorted[later].name }
-    }
-
-    if distinct.last() is some(last) and last.name == node.name {
-      if last.threshold != node.threshold { fail :conflicting_thresholds(node.name) }
-    } else {
-      distinct.push(node)
+    if thresholds.get_or_insert(node.name, node.threshold) != node.threshold {
+      conflicts.push(node.name)
     }
   }
 
-  distinct
+  if conflicts.min() is some(name) { fail :conflicting_thresholds(name) }
+  sorted_names(thresholds).map(name => Node { name, threshold: thresholds[name] })
+}
+
+// An importer proves this package again for its own type of name. For a nested type, such as a list
+// of Texts, that only succeeds if the reasoning about order is kept in small steps like these.
+fn sorted_names<Name: Key + Ordered + Copy + Owned>(thresholds: Map<Name, Int>) -> List<Name> {
+  claim is_ascending(result)
+  claim every name: Name { result.has(name) == thresholds.has(name) }
+
+  var names = thresholds.keys()
+  proof order.can_be_sorted(names)
+  names.sort()
+  prove has_no_repeats(names)
+  prove never_falls(names)
+  proof order.sorted_is_ascending(names)
+  names
 }
 
 fn links_for<Name: Key + Ordered + Copy + Owned>(
