@@ -12,14 +12,19 @@ import ./trial { Trial }
 const shared_lookahead = 4_000_000
 const min_lookahead = 64
 
+// The candidates whose cascades were cut short may be the best of all, so the most promising are
+// rated again. There are at least this many times fewer of them, so each is followed much further.
+const narrowing = 16
+
 // Weight that doesn't yet meet a threshold may never be of use, so it's discounted.
 const partial_credit = 0.5
 
-type Search { trial: Trial, worths: List<F64>, lookahead: Size }
+type Search { trial: Trial, worths: List<F64>, total_lookahead: Size }
   claim @worths.size == @trial.tally.is_on.size
   claim every method { identical(@trial.tally.graph, old @trial.tally.graph) }
 
-data Rating { node: Size, gain: F64 }
+// If a rating was cut short by its lookahead, the true gain may be far higher.
+data Rating { node: Size, gain: F64, lookahead: Size, is_cut_short: Bool }
 
 // Returns candidates that reach the targets, if any do, in the order that they were picked.
 pub fn pick_starters(graph: Graph, candidates: [Size], targets: [Size]) -> List<Size> {
@@ -28,8 +33,9 @@ pub fn pick_starters(graph: Graph, candidates: [Size], targets: [Size]) -> List<
 
   worths = worths_toward(graph, targets)
   useful = candidates.filter(node => worths[node] > 0.0)
-  lookahead = max(min_lookahead, shared_lookahead / max(useful.size, 1))
-  var search = Search { trial: Trial(graph, targets), worths, lookahead }, picked = List<Size>()
+  total_lookahead = max(shared_lookahead, min_lookahead * useful.size)
+  var search = Search { trial: Trial(graph, targets), worths, total_lookahead }
+  var picked = List<Size>()
   while picked.size < useful.size and not search.trial.has_reached_targets() {
     decreases useful.size - picked.size
 
@@ -88,13 +94,7 @@ fn Search.pick_batch(edit self, candidates: [Size], count: Int) -> List<Size> {
   proved require @trial.tally.graph.has_all(candidates)
   claim @trial.tally.graph.has_all(result)
 
-  var queue = Heap<Rating>(), batch = List<Size>()
-  for node in candidates {
-    invariant every rating in queue.items() { rating.node < @worths.size }
-
-    if not @trial.tally.is_on[node] { queue.push(@rate(node), is_better) }
-  }
-
+  var queue = @rate_all(candidates), batch = List<Size>()
   while batch.size < count and not @trial.has_reached_targets() {
     best = @pop_best(edit queue) else break
     _ = @trial.start([best.node])
@@ -102,6 +102,42 @@ fn Search.pick_batch(edit self, candidates: [Size], count: Int) -> List<Size> {
   }
 
   batch
+}
+
+// Rates each candidate that hasn't switched.
+fn Search.rate_all(edit self, candidates: [Size]) -> Heap<Rating> {
+  proved require @trial.tally.graph.has_all(candidates)
+  claim every rating in result.items() { rating.node < @worths.size }
+
+  var queue = Heap<Rating>(), due = candidates.filter(node => not @trial.tally.is_on[node])
+  while not due.is_empty() {
+    invariant every node in due { node < @worths.size }
+    invariant every rating in queue.items() { rating.node < @worths.size }
+    decreases due.size
+
+    lookahead = @total_lookahead / due.size
+    var cut_short = List<Rating>()
+    for node in due {
+      invariant every rating in cut_short { rating.node < @worths.size }
+      invariant every rating in queue.items() { rating.node < @worths.size }
+
+      rating = @rate(node, lookahead)
+      if rating.is_cut_short { cut_short.push(rating) } else { queue.push(rating, is_better) }
+    }
+
+    // This ends with a single candidate, which gets the whole lookahead.
+    room = if due.size == 1 { 0 } else { due.size.ceil_div(narrowing) }
+    cut_short.sort_with(is_better)
+    due.clear()
+    for rating in cut_short {
+      invariant due.size <= room and every node in due { node < @worths.size }
+      invariant every each in queue.items() { each.node < @worths.size }
+
+      if due.size < room { due.push(rating.node) } else { queue.push(rating, is_better) }
+    }
+  }
+
+  queue
 }
 
 // Takes the best node that hasn't switched. The batch's earlier picks may have done some of its
@@ -117,7 +153,7 @@ fn Search.pop_best(edit self, edit queue: Heap<Rating>) -> Rating? {
 
     best = try queue.pop(is_better)
     if @trial.tally.is_on[best.node] { continue }
-    fresh = @rate(best.node)
+    fresh = @rate(best.node, best.lookahead)
     if fresh.gain >= best.gain { return fresh }
     queue.push(fresh, is_better)
   }
@@ -131,11 +167,12 @@ fn is_better(a: Rating, b: Rating) -> Bool {
 }
 
 // Works out what starting this node would gain, and leaves the trial as it was.
-fn Search.rate(edit self, starter: Size) -> Rating {
+fn Search.rate(edit self, starter: Size, lookahead: Size) -> Rating {
   proved require starter < @worths.size
   claim @trial.is_like(old @trial)
 
   var ready: List<Size> = [starter], switched = List<Size>(), gain = 0.0, links_seen = 0, at = 0
+  var is_cut_short = false
   while ready.get(at) is some(node) {
     invariant @trial.tally.graph.has_all(ready)
     invariant holds_all(@trial.tally.is_on, switched) and has_no_repeats(switched)
@@ -148,14 +185,15 @@ fn Search.rate(edit self, starter: Size) -> Rating {
     at += 1
     if @trial.tally.is_on[node] or @worths[node] == 0.0 { continue }
     links_seen += @trial.tally.graph.outgoing[node].size
-    if not switched.is_empty() and links_seen > @lookahead { break }
+    is_cut_short = not switched.is_empty() and links_seen > lookahead
+    if is_cut_short { break }
     gain += @gain_from(node)
     @trial.switch_on(node, edit ready)
     switched.push(node)
   }
 
   @trial.undo(switched)
-  Rating { node: starter, gain }
+  Rating { node: starter, gain, lookahead, is_cut_short }
 }
 
 // What's gained by switching this one node: the worth of it that hasn't been credited yet, and
