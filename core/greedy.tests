@@ -36,3 +36,22 @@ test "the search stops at the first pick that reaches the targets" (seed: u64) {
     expect targets.all(target => rounds[target] is not none) == (count == picks.size)
   }
 }
+
+// Sixteen chains of ten nodes, and only enough lookahead to follow one of them to its end.
+test "of the cascades that were cut short, the most promising is followed further" {
+  links = List
+    .filled_by(160, node => node)
+    .filter(node => node % 10 != 0)
+    .map(node => Link { from: node - 1, to: node, weight: 1 })
+
+  graph = Graph(List.filled(160, 1), links)
+  heads: List<Size> = List.filled_by(16, chain => 10 * chain)
+  for best in 0..16 {
+    worths = List.filled_by(160, node => if node / 10 == best { 1.0 } else { 0.5 })
+    var search = Search { trial: Trial(graph, []), worths, total_lookahead: 64 }
+    var queue = search.rate_all(heads)
+    expect queue.pop(is_better) is some(first)
+      and first.node == heads[best]
+      and not first.is_cut_short
+  }
+}
