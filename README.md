@@ -46,7 +46,7 @@ demo/main.stet is a longer example.
 
 A call fails with a `Problem` if a name isn't a node's, a node has two different thresholds, a weight is negative, or the allowed starters can't reach the targets. Every list of names that you get back is sorted.
 
-A proposed set has no member to spare, but a different set may be smaller. On random networks of ten nodes, about 95 in 100 proposals are as small as possible.
+A proposed set has no member to spare, but a different set may be smaller. On random networks of ten nodes, between 92 and 99 in 100 proposals were as small as possible, with the fewest where influence is mutual and each node needs a majority. On larger networks a proposal can be several times the smallest, above all where starters only help in combination, and asking for fewer targets can even give a larger set.
 
 ## Speed
 With a million nodes and eight million edges, building a network took about 4 s and `spread` 1.5 s. At worst, a search or a prune runs a whole cascade for each starter. On a random network where every node is a target and needs half of its neighbors' weight, `find_starters` took 0.2 s for 10,000 nodes and 50 s for 100,000, and pruning from all the nodes took three to five times as long.
@@ -73,7 +73,7 @@ The claims are in cascades.stet, laws.stet and reordering.stet, in terms that me
 - They assume the claims of Stet's standard library, some of which its authors haven't proved, and that a Map's hash table can't affect an answer.
 
 ## What's only tested
-- How small the proposals are, beyond having no member to spare.
+- How small the proposals are, beyond having no member to spare. The tests compare them with the smallest on networks of ten nodes. On networks of thousands, they check only that one starter is enough where a single candidate sets off every node.
 - Which starter `prune` drops when it has a choice.
 - The wording of a `Problem`.
 - Real sizes: test/large.stet runs networks of up to 200,000 nodes. The times above were measured by hand.
