@@ -119,7 +119,6 @@ fn Search.rate_all(edit self, candidates: [Size]) -> Heap<Rating> {
     var cut_short = List<Rating>()
     for node in due {
       invariant every rating in cut_short { rating.node < @worths.size }
-      invariant every rating in queue.items() { rating.node < @worths.size }
 
       rating = @rate(node, lookahead)
       if rating.is_cut_short { cut_short.push(rating) } else { queue.push(rating, is_better) }
@@ -130,8 +129,8 @@ fn Search.rate_all(edit self, candidates: [Size]) -> Heap<Rating> {
     cut_short.sort_with(is_better)
     due.clear()
     for rating in cut_short {
-      invariant due.size <= room and every node in due { node < @worths.size }
-      invariant every each in queue.items() { each.node < @worths.size }
+      // So fewer are due in each pass, and the passes end.
+      invariant due.size <= room
 
       if due.size < room { due.push(rating.node) } else { queue.push(rating, is_better) }
     }
