@@ -87,6 +87,40 @@ pub proof fn reaching_is_what_spread_shows<Name: Key + Ordered + Copy + Owned>(
   }
 }
 
+// The long way round is to ask for everything that the candidates reach, and then prune that
+// proposal for the real targets. On up to 20,000 nodes, neither step beats asking for the targets.
+pub proof fn search_among_matches_long_way<Name: Key + Ordered + Copy + Owned>(
+  network: Network<Name>,
+  candidates: [Name],
+  targets: [Name],
+  everything: [Name],
+) {
+  require network.names.size <= 20_000
+  require every name: Name {
+    everything.has(name) == network.ever_switches(candidates, name)
+  }
+
+  claim if network.find_starters_among(candidates, targets) returns proposal {
+    for_everything = network.find_starters_among(candidates, everything)
+    proposal.size <= network.prune(for_everything, targets).size <= for_everything.size
+  }
+}
+
+// The same goes for `find_starters`, where every node is a candidate.
+pub proof fn search_matches_long_way<Name: Key + Ordered + Copy + Owned>(
+  network: Network<Name>,
+  targets: [Name],
+) {
+  require network.names.size <= 20_000
+  claim if network.find_starters(targets) returns proposal {
+    for_everything = network.find_starters(network.names)
+    proposal.size <= network.prune(for_everything, targets).size <= for_everything.size
+  }
+
+  rule.outcome_is_final(network.graph, network.numbered(network.names), 0)
+  search_among_matches_long_way(network, network.names, targets, network.names)
+}
+
 // The order of the nodes, the edges and the starters doesn't change who switches in which round.
 // reordering.stet shows that it doesn't change any call's answer either.
 pub proof fn input_order_is_ignored<Name: Key + Ordered + Copy + Owned>(

@@ -59,4 +59,9 @@ fn use_all<Name: Key + Ordered + Copy + Owned>(
     // Adding starters.
     proof cascades.more_starters_never_hurt(network, [], names, name, 0)
   }
+
+  if network.names.size <= 20_000 {
+    // The long way round. This uses the law of `find_starters_among` too.
+    proof cascades.search_matches_long_way(network, names)
+  }
 }

@@ -1,7 +1,10 @@
 // A few targets never take more starters than everything does.
 
-import cascades { Edge, Network, Node }
+import random
+
+import cascades { Edge, Network, Node, both_ways }
 import ./helpers { network_of }
+import ./model { Sample }
 
 // Each of c, d, e and f needs both a and b. The loners have no edges.
 fn pair_and_four(loners: [(Str, Int)] = []) -> Network<Text> {
@@ -64,4 +67,52 @@ test "the long way round is tried on 20,000 nodes, however often they're listed"
 
 test "the long way round isn't tried on 20,001 nodes" {
   expect skill_tree(20_001).find_starters(hundred_from(19_900)) == hundred_from(19_900)
+}
+
+// Each skill but the first few needs two earlier ones.
+fn draw_skills(edit rng: random.Rng, size: Size) -> Sample {
+  var edges = List<Edge<Int>>()
+  for to in rng.between(2, 5)..size {
+    for _ in 0..2 { edges.push(Edge { from: rng.below(to), to }) }
+  }
+
+  Sample { nodes: List.filled_by(size, name => Node { name, threshold: 2 }), edges }
+}
+
+// Each person needs half of their neighbors.
+fn draw_people(edit rng: random.Rng, size: Size) -> Sample {
+  edges =
+    both_ways(List.filled_by(4 * size, _ => Edge { from: rng.below(size), to: rng.below(size) }))
+
+  nodes = List.filled_by(size, name => {
+    Node { name, threshold: edges.count(edge => edge.to == name).ceil_div(2) }
+  })
+
+  Sample { nodes, edges }
+}
+
+type Shape = skills | people | small_weights | huge_weights
+
+fn Shape.draw(self, edit rng: random.Rng) -> Sample {
+  size = rng.between(6, 60)
+  match self {
+    :skills => draw_skills(edit rng, size)
+    :people => draw_people(edit rng, size)
+    :small_weights => Sample.draw(edit rng, size, :small)
+    :huge_weights => Sample.draw(edit rng, size, :huge)
+  }
+}
+
+test "no proposal is larger than the long way round leaves" (seed: u64) {
+  var rng = random.new(seed)
+  sample = each(Shape.all).draw(edit rng)
+  network = sample.network()
+  candidates = sample.some_names(edit rng, each(40, 80, 100))
+  everything = sample.rounds(candidates).flatten()
+  percent = rng.between(5, 95)
+  targets = everything.filter(_ => rng.below(100) < percent)
+  long_way = network.prune(network.find_starters_among(candidates, everything), targets)
+  proposal = network.find_starters_among(candidates, targets)
+  expect proposal.size <= long_way.size
+  expect proposal.all(name => candidates.has(name)) and sample.is_minimal(proposal, targets)
 }
