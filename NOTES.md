@@ -4,8 +4,6 @@
 - **Who "tipped" a node?** It could be the neighbors that switched last, or all whose weight counted. Both are reported: `tipped_by` has those from the round just before, and `helped_by` the earlier ones.
 - **May a weight be negative?** Then adding a starter could shrink the outcome, which the spec rules out, so it's refused.
 - **May a target be its own starter?** Yes, unless the caller limits the starters to a list of candidates.
-- **How small is "small"?** No member of a proposed set can be dropped, but a different, smaller set may exist. Finding the smallest is NP-hard. The search picks one starter at a time, so it can be far off: it proposed 29 where 5 would do, in 200 nodes that each needed two earlier ones. On a majority network of 1,000 nodes, it proposed 118 for a tenth of them and 87 for them all. The alternative is to run several searches and keep the smallest set, which takes several times as long.
-- **How long may a search or a prune take?** There's no limit, and at worst the time grows with the square of the network's size. The alternative is a limit on the work, past which the call fails, since a set that's only partly pruned would break rule 6.
 
 ## Rules that must always hold
 1. A node switches in the first round when the weight from its already switched neighbors meets its threshold, and never sooner or later.
@@ -13,7 +11,9 @@
 3. Adding a starter never shrinks the outcome.
 4. The order of my input never matters.
 5. A proposed starting set reaches every target, and I'm only refused one when none exists.
-6. A proposed starting set fails without any one of its members.
+6. A proposed starting set uses only my candidates, and fails without any one of its members.
+7. On a network of up to 20,000 nodes, I'm never proposed more starters for some targets than for everything that the same candidates reach, or than pruning those for my targets leaves.
+8. A call finishes with a full answer, and never fails or stops pruning for lack of time.
 
 ## Other rules
 - Weights are integers. The weights of repeated edges add up, and their total may be more than an Int holds.
@@ -24,3 +24,4 @@
 - If the input has several faults of one kind, the `Problem` names the one that sorts first, whichever list it's in. `out_of_reach` names every target that's missed.
 - If it has faults of several kinds, they're reported in this order: two thresholds for a node, a negative weight, an unknown name, and targets that are out of reach.
 - `prune` tries to drop the starters in order of name.
+- Up to 20,000 nodes, a search may take about as long as the direct search and the long way round together. On a larger network, or if the targets are all that the candidates reach, it takes only as long as the direct search.

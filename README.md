@@ -46,10 +46,17 @@ demo/main.stet is a longer example.
 
 A call fails with a `Problem` if a name isn't a node's, a node has two different thresholds, a weight is negative, or the allowed starters can't reach the targets. Every list of names that you get back is sorted.
 
-A proposed set has no member to spare, but a different set may be smaller. On random networks of ten nodes, between 92 and 99 in 100 proposals were as small as possible, with the fewest where influence is mutual and each node needs a majority. On larger networks a proposal can be several times the smallest, above all where starters only help in combination, and asking for fewer targets can even give a larger set.
+## How small a proposal is
+A proposed set has no member to spare. On a network of up to 20,000 distinct nodes, it's also no larger than what the *long way round* leaves: asking for a proposal for every node that the candidates together reach, themselves included, and then pruning that for your targets. For `find_starters`, every node is a candidate. So there, a few targets never take more starters than everything does.
+
+A search first looks directly for your targets, and keeps that set unless the long way round leaves a strictly smaller one. On a larger network it only looks directly, since a search for everything can take far longer, but you can make the two calls yourself. Nothing is promised about any other two lists of targets, even where one is part of the other.
+
+A smaller set may still exist. On random networks of ten nodes, between 92 and 99 in 100 proposals were as small as possible, with the fewest where influence is mutual and each node needs a majority. On larger networks a proposal can be several times the smallest, above all where starters only help in combination.
 
 ## Speed
-With a million nodes and eight million edges, building a network took about 4 s and `spread` 1.5 s. At worst, a search or a prune runs a whole cascade for each starter. On a random network where every node is a target and needs half of its neighbors' weight, `find_starters` took 0.2 s for 10,000 nodes and 50 s for 100,000, and pruning from all the nodes took three to five times as long.
+With a million nodes and eight million edges, building a network took about 4 s and `spread` 1.5 s. There's no limit on the work: a call finishes with a full answer, and never fails or stops pruning for lack of time. At worst, a search or a prune runs a whole cascade for each starter, so its time grows with the square of the network's size.
+
+On a random network where every node is a target and needs half of its neighbors' weight, `find_starters` took 0.2 s for 10,000 nodes and 50 s for 100,000, and pruning from all the nodes took three to five times as long. Up to 20,000 nodes, a search for a few targets also pays for the long way round, which took about 1 s on such a network of that size.
 
 ## What's proved
 These are proved for Text and Int names, and for all weights and thresholds.
@@ -59,13 +66,15 @@ These are proved for Text and Int names, and for all weights and thresholds.
 - Adding starters never stops or delays a node.
 - A proposed or pruned set uses only the nodes that you allowed. If you `spread` from it, every target switches, and without any one member, some target doesn't. It's refused only if a name is unknown or no such set exists.
 - `find_starters` never proposes more starters than there are targets.
+- On up to 20,000 nodes, a proposal is no larger than the long way round leaves, and so no larger than the proposal for everything that the candidates reach.
+- The direct search's set only gives way to a strictly smaller one, and never on a larger network.
 - The order of the nodes, edges, starters, candidates and targets changes no outcome, proposal, pruned set or refusal. Nor does repeating any of them but an edge.
 - Every list of names that you get back is sorted and has no repeats, as are the keys of `fates`.
 - A `Problem` reports a fault that your input really has, and of several of that kind, the one that sorts first. `out_of_reach` names exactly the targets that are missed.
 - `both_ways` returns your edges, and then the opposite of each with the same weight.
 - Every call ends, and none panics. So your program can say `must terminate` and `must not panic`.
 
-The claims are in cascades.stet, laws.stet and reordering.stet, in terms that meaning.stet, refusals.stet, core/rule.stet and core/order.stet define. `stet prove --list-claims` lists them.
+The claims are in cascades.stet, laws.stet, reordering.stet and core/propose.stet, in terms that meaning.stet, refusals.stet, core/rule.stet and core/order.stet define. `stet prove --list-claims` lists them.
 
 ### Where the proofs stop
 - For another type of name, your own `stet prove` or `stet release` has to prove some of the claims again. test/other_names.stet shows that this succeeds for characters, tuples, arrays, nested lists and records. The laws in laws.stet and reordering.stet aren't proved for those, so to rely on one, claim it on a function of your own that calls the package.
@@ -73,7 +82,7 @@ The claims are in cascades.stet, laws.stet and reordering.stet, in terms that me
 - They assume the claims of Stet's standard library, some of which its authors haven't proved, and that a Map's hash table can't affect an answer.
 
 ## What's only tested
-- How small the proposals are, beyond having no member to spare. The tests compare them with the smallest on networks of ten nodes. On networks of thousands, they check only that one starter is enough where a single candidate sets off every node.
+- How small the proposals are, beyond the limits above. The tests compare them with the smallest on networks of ten nodes. On networks of thousands, they check that one starter is enough where a single candidate sets off every node.
 - Which starter `prune` drops when it has a choice.
 - The wording of a `Problem`.
 - Real sizes: test/large.stet runs networks of up to 200,000 nodes. The times above were measured by hand.

@@ -5,11 +5,11 @@ pub module
 
 must not panic
 
-part laws, meaning, naming, refusals, reordering, proofs/reordering
+part laws, meaning, naming, refusals, reordering, proofs/laws, proofs/reordering
 
 import ./core/graph { Graph, Link }
 import ./core/order { has_no_repeats, has_same_members, is_ascending, never_falls }
-import ./core/propose { propose }
+import ./core/propose { long_way_is_no_smaller, propose }
 import ./core/prune { prune }
 import ./core/rule { are_all_needed, is_in, outcome, reaches, switched_by, weight_from }
 import ./core/spread { gives_weight, is_schedule, shortfall, supporters, switch_rounds }
@@ -155,7 +155,8 @@ pub fn Network.spread(self, starters: [Name]) -> Outcome<Name> fails Problem<Nam
 
 // Proposes a small starting set that reaches every target, in order of name. It fails without any
 // one of its members, though it may not be the smallest such set. Any node may be chosen, even a
-// target.
+// target. On a network of up to 20,000 nodes, it's no larger than the proposal for all the nodes
+// would be, once that was pruned for these targets.
 pub fn Network.find_starters(self, targets: [Name]) -> List<Name> fails Problem<Name> {
   claim succeeds == @has_all(targets)
   claim if fails problem { @is_first_unknown(problem, targets) }
@@ -166,7 +167,8 @@ pub fn Network.find_starters(self, targets: [Name]) -> List<Name> fails Problem<
   @find_starters_among(@names, targets)
 }
 
-// Does the same, choosing only from the candidates.
+// Does the same, choosing only from the candidates. On up to 20,000 nodes, it's no larger than the
+// pruned proposal for all that they reach.
 pub fn Network.find_starters_among(self, candidates: [Name], targets: [Name]) -> List<Name>
     fails Problem<Name> {
   claim succeeds == (@has_all(candidates) and @reaches(candidates, targets))
@@ -178,23 +180,22 @@ pub fn Network.find_starters_among(self, candidates: [Name], targets: [Name]) ->
   claim if succeeds and targets.all(name => candidates.has(name)) { result.size <= targets.size }
   claim if succeeds { is_ascending(result) }
 
-  // This is all that `search_among_ignores_order` needs to know of the body.
+  // This is all that the laws about a search need to know of the body.
   claim if succeeds {
-    @numbered(result)
-      == propose(@graph, @sorted_numbers_of(candidates), @sorted_numbers_of(targets)).sorted()
+    numbers = @sorted_numbers_of(candidates)
+    rounds = switch_rounds(@graph, numbers)
+    @numbered(result) == propose(@graph, numbers, @sorted_numbers_of(targets), rounds)
   }
 
-  (allowed, goals) = @checked_numbers(candidates, targets)
-  var proposal = propose(@graph, allowed, goals)
-  spec unsorted = proposal
-  proposal.sort()
+  (allowed, goals, switched_in) = @checked_numbers(candidates, targets)
+  proposal = propose(@graph, allowed, goals, switched_in)
   starters = @names_of(proposal)
   prove every number in proposal { allowed.has(number) }
   prove if targets.all(name => candidates.has(name)) {
     every goal in goals { allowed.has(goal) }
   }
 
-  proof minimal_by_name(self, starters, targets, unsorted, goals)
+  proof minimal_by_name(self, starters, targets, proposal, goals)
   starters
 }
 
@@ -209,12 +210,12 @@ pub fn Network.prune(self, starters: [Name], targets: [Name]) -> List<Name> fail
 
   claim if succeeds { is_ascending(result) }
 
-  // This is all that `prune_ignores_order` needs to know of the body.
+  // This is all that the laws about pruning need to know of the body.
   claim if succeeds {
     @numbered(result) == prune(@graph, @sorted_numbers_of(starters), @sorted_numbers_of(targets))
   }
 
-  (members, goals) = @checked_numbers(starters, targets)
+  (members, goals, _) = @checked_numbers(starters, targets)
   kept = prune(@graph, members, goals)
   names = @names_of(kept)
   proof minimal_by_name(self, names, targets, kept, goals)

@@ -100,9 +100,42 @@ pub proof fn search_among_matches_long_way<Name: Key + Ordered + Copy + Owned>(
     everything.has(name) == network.ever_switches(candidates, name)
   }
 
-  claim if network.find_starters_among(candidates, targets) returns proposal {
-    for_everything = network.find_starters_among(candidates, everything)
-    proposal.size <= network.prune(for_everything, targets).size <= for_everything.size
+  claim if network.find_starters_among(candidates, targets) returns proposal
+      and network.find_starters_among(candidates, everything) returns for_everything
+      and network.prune(for_everything, targets) returns pruned {
+    proposal.size <= pruned.size <= for_everything.size
+  }
+
+  // Neither step is refused, unless the targets are.
+  claim if network.find_starters_among(candidates, targets) returns _ {
+    not (network.find_starters_among(candidates, everything) fails _)
+  }
+
+  claim if network.find_starters_among(candidates, targets) returns _
+      and network.find_starters_among(candidates, everything) returns for_everything {
+    not (network.prune(for_everything, targets) fails _)
+  }
+
+  everything_covers_targets(network, candidates, targets, everything)
+  if network.find_starters_among(candidates, targets) returns _
+      and network.find_starters_among(candidates, everything) returns for_everything {
+    numbers_are_sorted(network, for_everything)
+    fewer_targets(network, for_everything, targets, everything)
+    long_way_by_number(network, candidates, targets, everything)
+    spec allowed = network.sorted_numbers_of(candidates)
+    spec goals = network.sorted_numbers_of(targets)
+    spec all_goals = network.sorted_numbers_of(everything)
+    prove switch_rounds(network.graph, allowed) returns _
+    spec rounds = switch_rounds(network.graph, allowed)
+    prove propose(network.graph, allowed, goals, rounds) returns _
+    prove propose(network.graph, allowed, all_goals, rounds) returns _
+    prove network.sorted_numbers_of(for_everything)
+      == propose(network.graph, allowed, all_goals, rounds)
+    if network.prune(for_everything, targets) returns pruned {
+      prove prune(network.graph, network.sorted_numbers_of(for_everything), goals) returns _
+      prove network.numbered(pruned)
+        == prune(network.graph, propose(network.graph, allowed, all_goals, rounds), goals)
+    }
   }
 }
 
@@ -112,9 +145,10 @@ pub proof fn search_matches_long_way<Name: Key + Ordered + Copy + Owned>(
   targets: [Name],
 ) {
   require network.names.size <= 20_000
-  claim if network.find_starters(targets) returns proposal {
-    for_everything = network.find_starters(network.names)
-    proposal.size <= network.prune(for_everything, targets).size <= for_everything.size
+  claim if network.find_starters(targets) returns proposal
+      and network.find_starters(network.names) returns for_everything
+      and network.prune(for_everything, targets) returns pruned {
+    proposal.size <= pruned.size <= for_everything.size
   }
 
   rule.outcome_is_final(network.graph, network.numbered(network.names), 0)

@@ -50,13 +50,20 @@ fn Network.fate_of(self, number: Size, switched_in: [Size?], starters: [Name]) -
 }
 
 // Returns the numbers of the starters and of the targets, if those starters reach those targets.
-fn Network.checked_numbers(self, starters: [Name], targets: [Name]) -> (List<Size>, List<Size>)
-    fails Problem<Name> {
+// The check finds the round in which each node switches, so that's returned too.
+fn Network.checked_numbers(
+  self,
+  starters: [Name],
+  targets: [Name],
+) -> (List<Size>, List<Size>, List<Size?>) fails Problem<Name> {
   claim succeeds == (@has_all(starters) and @reaches(starters, targets))
   claim if fails problem { @is_refusal(problem, starters, targets) }
   claim if succeeds { @has_all(targets) and reaches(@graph, result.0, result.1) }
   claim if succeeds {
-    result == (@sorted_numbers_of(starters), @sorted_numbers_of(targets))
+    result.0 == @sorted_numbers_of(starters)
+      and result.1 == @sorted_numbers_of(targets)
+      and switch_rounds(@graph, result.0) returns _
+      and result.2 == switch_rounds(@graph, result.0)
   }
 
   // A target that isn't a node is never reached.
@@ -69,13 +76,18 @@ fn Network.checked_numbers(self, starters: [Name], targets: [Name]) -> (List<Siz
   goals = @sorted_numbers_of(targets)
   proof rule.order_is_ignored(@graph, @numbered(starters), members)
   prove has_same_members(@numbered(targets), goals)
-  @check_reach(members, goals)
-  (members, goals)
+  switched_in = @check_reach(members, goals)
+  (members, goals, switched_in)
 }
 
-fn Network.check_reach(self, starters: [Size], targets: [Size]) fails Problem<Name> {
+// Returns the round in which each node switches, if every target does.
+fn Network.check_reach(self, starters: [Size], targets: [Size]) -> List<Size?> fails Problem<Name> {
   proved require @graph.has_all(starters), @graph.has_all(targets)
   claim succeeds == reaches(@graph, starters, targets)
+  claim if succeeds {
+    switch_rounds(@graph, starters) returns _ and result == switch_rounds(@graph, starters)
+  }
+
   claim if fails problem {
     problem is :out_of_reach(named)
       and (not is_ascending(targets) or is_ascending(named))
@@ -89,6 +101,7 @@ fn Network.check_reach(self, starters: [Size], targets: [Size]) fails Problem<Na
   proof spread.read_schedule(@graph, starters, switched_in, 0)
   missed = targets.filter(target => switched_in[target] is none)
   if not missed.is_empty() { fail :out_of_reach(@names_of(missed)) }
+  switched_in
 }
 
 fn Network.names_of(self, numbers: [Size]) -> List<Name> {

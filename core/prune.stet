@@ -122,3 +122,16 @@ proof fn halves_are_pruned(
     rule.more_starters(graph, rest, base + kept_early + other_late, targets)
   }
 }
+
+// Pruning drops nobody from a set that has nobody to spare.
+pub proof fn minimal_set_stays(graph: Graph, members: [Size], targets: [Size], kept: [Size]) {
+  require has_no_repeats(members), are_all_needed(graph, [], members, targets)
+  require every member in kept { members.has(member) }, reaches(graph, kept, targets)
+  claim members.size <= kept.size
+
+  prove every member in members { kept.has(member) } by {
+    rule.more_starters(graph, kept, members.filter(each => each != member), targets)
+  }
+
+  pigeonhole(members, member => member, kept)
+}

@@ -175,3 +175,22 @@ pub proof fn order_is_ignored(graph: Graph, a: [Size], b: [Size]) {
   more_starters(graph, a, b, [])
   more_starters(graph, b, a, [])
 }
+
+pub proof fn minimal_in_any_order(graph: Graph, a: [Size], b: [Size], targets: [Size]) {
+  require has_same_members(a, b), are_all_needed(graph, [], a, targets)
+  claim reaches(graph, a, targets) == reaches(graph, b, targets)
+  claim are_all_needed(graph, [], b, targets)
+
+  order_is_ignored(graph, a, b)
+  prove every member in b {
+    not reaches(graph, b.filter(each => each != member), targets)
+  } by {
+    prove a.has(member)
+    more_starters(
+      graph,
+      b.filter(each => each != member),
+      a.filter(each => each != member),
+      targets,
+    )
+  }
+}

@@ -125,6 +125,24 @@ pub fn switch_rounds(graph: Graph, starters: [Size]) -> List<Size?> {
   }
 }
 
+// Whether these are just the nodes that switch in any round, in order.
+pub spec fn lists_switched(nodes: [Size], rounds: [Size?]) -> Bool {
+  is_ascending(nodes) and every node: Size {
+    nodes.has(node) == (node < rounds.size and rounds[node] is not none)
+  }
+}
+
+pub fn switched_nodes(rounds: [Size?]) -> List<Size> {
+  claim lists_switched(result, rounds)
+
+  var switched = List<Size>()
+  for node, round in rounds {
+    if round is not none { switched.push(node) }
+  }
+
+  switched
+}
+
 pub spec fn gives_weight(graph: Graph, from: Int, to: Int) -> Bool {
   any link in graph.links { link.from == from and link.to == to and link.weight > 0 }
 }
