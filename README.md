@@ -56,7 +56,7 @@ A smaller set may still exist. On random networks of ten nodes, between 92 and 9
 ## Speed
 With a million nodes and eight million edges, building a network took about 4 s and `spread` 1.5 s. There's no limit on the work: a call finishes with a full answer, and never fails or stops pruning for lack of time. At worst, a search or a prune runs a whole cascade for each starter, so its time grows with the square of the network's size.
 
-On a random network where every node is a target and needs half of its neighbors' weight, `find_starters` took 0.2 s for 10,000 nodes and 50 s for 100,000, and pruning from all the nodes took three to five times as long. Up to 20,000 nodes, a search for a few targets also pays for the long way round, which took about 1 s on such a network of that size.
+On a random network where every node is a target and needs half of its neighbors' weight, `find_starters` took 0.2 s for 10,000 nodes and 50 s for 100,000, and pruning from all the nodes took three to five times as long. Up to 20,000 nodes, a search also pays for the long way round, which took about 1 s on such a network of that size. That's skipped if the targets are already everything, or if the direct search finds that one starter is enough.
 
 ## What's proved
 These are proved for Text and Int names, and for all weights and thresholds.

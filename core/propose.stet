@@ -27,6 +27,9 @@ pub fn propose(graph: Graph, candidates: [Size], targets: [Size], rounds: [Size?
 
   direct = propose_directly(graph, candidates, targets)
   if graph.size() > max_nodes_for_long_way { return direct }
+
+  // A lone starter is known to be needed, so no set can be smaller.
+  if direct.size <= 1 { return direct }
   everything = switched_nodes(rounds)
   if targets == everything { return direct }
 
@@ -101,6 +104,16 @@ pub proof fn long_way_is_no_smaller(
   }
 
   if switched_nodes(rounds) returns listed { order.ascending_is_unique(listed, everything) }
+
+  // A lone starter could only be beaten by none, which doesn't reach the targets.
+  if propose(graph, candidates, targets, rounds) returns proposal and proposal.size == 1 {
+    prove not reaches(graph, proposal.filter(each => each != proposal[0]), targets)
+    prove not reaches(graph, [], targets)
+  }
+
+  spread.read_schedule(graph, candidates, rounds, 0)
+  prove reaches(graph, candidates, everything)
+  prove every target in targets { everything.has(target) }
 
   // If the targets are everything, `propose` doesn't prune again, and would gain nothing if it did.
   if propose(graph, candidates, targets, rounds) returns proposal
