@@ -20,16 +20,17 @@ test "one node upstream is preferred to several that are nearer" {
   expect network.find_starters(["a", "b", "c", "d"]) == ["source"]
 }
 
+// In these two, nodes with no edges also take the network past the limit of the long way round.
 test "the root of a large tree is enough for its leaves" {
-  nodes = List.filled_by(8191, name => Node { name, threshold: 1 })
+  nodes = List.filled_by(each(8191, 20_001), name => Node { name, threshold: 1 })
   network = Network(nodes, List.filled_by(8190, i => Edge { from: i / 2, to: i + 1 }))
-  expect network.find_starters(network.names[4095..]).size == 1
+  expect network.find_starters(network.names[4095..8191]).size == 1
 }
 
 test "one candidate is enough if it tips a hub that has many targets" {
-  nodes = List.filled_by(2502, name => Node { name, threshold: 1 })
+  nodes = List.filled_by(each(2502, 20_001), name => Node { name, threshold: 1 })
   network = Network(nodes, List.filled_by(2501, i => Edge { from: min(i, 1), to: i + 1 }))
-  targets = network.names[2..]
+  targets = network.names[2..2502]
   expect network.find_starters_among([0] + targets, targets).size == 1
 }
 

@@ -3,10 +3,11 @@
 import random
 
 import cascades { Edge, Network, Node }
+import ./model { Sample }
 
 // Node 0 sets off every other, since each of those needs only some earlier ones. The first nodes
 // may be a long chain, and then the network widens, slowly or all at once.
-fn draw_network(edit rng: random.Rng, size: Size, rename: fn(Int) -> Int) -> Network<Int> {
+fn draw_network(edit rng: random.Rng, size: Size, rename: fn(Int) -> Int) -> Sample {
   chain = if rng.below(2) == 0 { 0 } else { rng.below(size / 4) }
   fan = 2 << rng.below(12)
   most_parents = rng.between(1, 3)
@@ -18,7 +19,7 @@ fn draw_network(edit rng: random.Rng, size: Size, rename: fn(Int) -> Int) -> Net
     for parent in parents { edges.push(Edge { from: rename(parent), to: rename(node) }) }
   }
 
-  Network(nodes, edges)
+  Sample { nodes, edges }
 }
 
 test "a candidate that sets off the whole network is enough" (seed: u64) {
@@ -28,10 +29,14 @@ test "a candidate that sets off the whole network is enough" (seed: u64) {
 
   // Ties go by name, so the source's name may sort first or last.
   sign = if rng.below(2) == 0 { 1 } else { -1 }
-  network = draw_network(edit rng, size, node => sign * node)
+  sample = draw_network(edit rng, size, node => sign * node)
   targets = List.filled_by(size / 2, at => sign * (size - 1 - at))
   percent = rng.between(0, 100)
-  others = network.names.filter(_ => rng.below(100) < percent)
+  others = sample.names().filter(_ => rng.below(100) < percent)
+
+  // Nodes with no edges take it past 20,000, where the long way round can't hide a poor search.
+  loners = List.filled_by(each(0, 20_000), at => Node { name: size + at, threshold: 1 })
+  network = Network(sample.nodes + loners, sample.edges)
   expect network.find_starters(targets).size == 1
   expect network.find_starters_among([0] + others + targets, targets).size == 1
 }
