@@ -30,20 +30,29 @@ fn check_broom(size: Size) {
 }
 
 // Each node needs half of its neighbors.
-fn check_random(size: Size) {
+fn random_network(size: Size) -> Network<Int> {
   var rng = random.new(1), degrees = List.filled(size, 0)
   edges =
     both_ways(List.filled_by(4 * size, _ => Edge { from: rng.below(size), to: rng.below(size) }))
   for edge in edges { degrees[edge.to] += 1 }
-  network =
-    Network(List.filled_by(size, name => Node { name, threshold: degrees[name] / 2 }), edges)
+  Network(List.filled_by(size, name => Node { name, threshold: degrees[name] / 2 }), edges)
+}
 
+fn check_random(size: Size) {
+  network = random_network(size)
   starters = network.find_starters(network.names)
   check(count_switched(network, starters) == size, "the proposal reaches everyone")
   for at in 0..starters.size by 50 {
     others = starters[..at] + starters[at + 1..]
     check(count_switched(network, others) < size, "the proposal has nobody to spare")
   }
+}
+
+fn check_long_way(size: Size) {
+  network = random_network(size)
+  targets = network.names[..size / 10]
+  long_way = network.prune(network.find_starters(network.names), targets)
+  check(network.find_starters(targets).size <= long_way.size, "the long way round is no smaller")
 }
 
 fn count_switched(network: Network<Int>, starters: [Int]) -> Int {
@@ -54,4 +63,5 @@ fn main() {
   check_chain(200_000)
   check_broom(200_000)
   check_random(10_000)
+  check_long_way(20_000)
 }
