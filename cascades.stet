@@ -190,7 +190,6 @@ pub fn Network.find_starters_among(self, candidates: [Name], targets: [Name]) ->
   (allowed, goals, switched_in) = @checked_numbers(candidates, targets)
   proposal = propose(@graph, allowed, goals, switched_in)
   starters = @names_of(proposal)
-  prove every number in proposal { allowed.has(number) }
   prove if targets.all(name => candidates.has(name)) {
     every goal in goals { allowed.has(goal) }
   }

@@ -122,6 +122,8 @@ pub proof fn search_among_matches_long_way<Name: Key + Ordered + Copy + Owned>(
     numbers_are_sorted(network, for_everything)
     fewer_targets(network, for_everything, targets, everything)
     long_way_by_number(network, candidates, targets, everything)
+
+    // That lemma is about calls that return, and these did, inside the two searches.
     spec allowed = network.sorted_numbers_of(candidates)
     spec goals = network.sorted_numbers_of(targets)
     spec all_goals = network.sorted_numbers_of(everything)
@@ -129,13 +131,6 @@ pub proof fn search_among_matches_long_way<Name: Key + Ordered + Copy + Owned>(
     spec rounds = switch_rounds(network.graph, allowed)
     prove propose(network.graph, allowed, goals, rounds) returns _
     prove propose(network.graph, allowed, all_goals, rounds) returns _
-    prove network.sorted_numbers_of(for_everything)
-      == propose(network.graph, allowed, all_goals, rounds)
-    if network.prune(for_everything, targets) returns pruned {
-      prove prune(network.graph, network.sorted_numbers_of(for_everything), goals) returns _
-      prove network.numbered(pruned)
-        == prune(network.graph, propose(network.graph, allowed, all_goals, rounds), goals)
-    }
   }
 }
 
@@ -151,7 +146,6 @@ pub proof fn search_matches_long_way<Name: Key + Ordered + Copy + Owned>(
     proposal.size <= pruned.size <= for_everything.size
   }
 
-  rule.outcome_is_final(network.graph, network.numbered(network.names), 0)
   search_among_matches_long_way(network, network.names, targets, network.names)
 }
 

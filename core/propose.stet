@@ -30,6 +30,8 @@ pub fn propose(graph: Graph, candidates: [Size], targets: [Size], rounds: [Size?
 
   // A lone starter is known to be needed, so no set can be smaller.
   if direct.size <= 1 { return direct }
+
+  // If the targets are everything, the long way round would be the same search again.
   everything = switched_nodes(rounds)
   if targets == everything { return direct }
 
@@ -37,7 +39,6 @@ pub fn propose(graph: Graph, candidates: [Size], targets: [Size], rounds: [Size?
   // A set that reaches everything often has them.
   for_everything = propose_directly(graph, candidates, everything)
   proof spread.read_schedule(graph, candidates, rounds, 0)
-  prove reaches(graph, candidates, everything)
   prove if reaches(graph, candidates, targets) {
     every target in targets { everything.has(target) }
   }

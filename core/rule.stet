@@ -185,7 +185,6 @@ pub proof fn minimal_in_any_order(graph: Graph, a: [Size], b: [Size], targets: [
   prove every member in b {
     not reaches(graph, b.filter(each => each != member), targets)
   } by {
-    prove a.has(member)
     more_starters(
       graph,
       b.filter(each => each != member),

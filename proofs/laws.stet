@@ -49,11 +49,6 @@ proof fn everything_covers_targets<Name: Key + Ordered + Copy + Owned>(
   claim if network.reaches(candidates, targets) {
     every target in targets { everything.has(target) }
   }
-
-  prove every name in everything { network.ever_switches(candidates, name) }
-  prove if network.reaches(candidates, targets) {
-    every name in targets { network.ever_switches(candidates, name) }
-  }
 }
 
 proof fn fewer_targets<Name: Key + Ordered + Copy + Owned>(
@@ -64,9 +59,6 @@ proof fn fewer_targets<Name: Key + Ordered + Copy + Owned>(
 ) {
   require network.reaches(starters, many), every target in few { many.has(target) }
   claim network.reaches(starters, few)
-
-  prove every target in many { network.ever_switches(starters, target) }
-  prove every target in few { network.ever_switches(starters, target) }
 }
 
 // Applies `long_way_is_no_smaller` to the numbers that the calls work with.
