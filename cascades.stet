@@ -5,8 +5,10 @@ pub module
 
 must not panic
 
+part deadlines, deadline_terms
 part laws, meaning, naming, refusals, reordering, proofs/laws, proofs/reordering
 
+import ./core/due { Due, read_due }
 import ./core/graph { Graph, Link }
 import ./core/order { has_no_repeats, has_same_members, is_ascending, never_falls }
 import ./core/propose { long_way_is_no_smaller, propose }

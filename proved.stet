@@ -6,7 +6,7 @@
 must terminate
 must be proved
 
-import ./cascades { Edge, Network, Node, both_ways }
+import ./cascades { Edge, Network, Node, Target, both_ways }
 
 pub fn use_text_names(nodes: [Node<Text>], edges: [Edge<Text>], some_names: [Text]) {
   use_all(nodes, edges, some_names)
@@ -26,6 +26,8 @@ fn use_all<Name: Key + Ordered + Copy + Owned>(
   _ = network.spread(names)
   _ = network.find_starters(names)
   _ = network.prune(names, names)
+  targets = names.map(name => Target<Name> { name, deadline: 1 })
+  _ = network.check_plan(names, targets)
 
   // These steps prove nothing new, but they have the laws proved for this type of name too. Each
   // needs a comment, or `stet prove --prune` removes it.

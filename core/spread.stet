@@ -184,9 +184,31 @@ pub fn supporters(graph: Graph, rounds: [Size?], node: Size, first: Int, end: In
   found
 }
 
-// Returns how much more weight a node needed, if it never switched.
-pub fn shortfall(graph: Graph, rounds: [Size?], node: Size) -> Int {
-  spec set = rounds.map(round => round is not none)
+// Whether one round comes before another, where none stands for never.
+pub fn is_before(round: Size?, end: Int?) -> Bool {
+  actual = round else return false
+  limit = end else return true
+  actual < limit
+}
+
+// The nodes that switch before round `end`, or at all if that's none.
+pub spec fn switched_before(rounds: [Size?], end: Int?) -> [Bool] {
+  rounds.map(round => is_before(round, end))
+}
+
+pub proof fn read_before(graph: Graph, starters: [Size], rounds: [Size?], end: Int?) {
+  require is_schedule(graph, starters, rounds)
+  claim switched_before(rounds, none) == outcome(graph, starters)
+  claim if end is some(round) and round > 0 {
+    switched_before(rounds, end) == switched_by(graph, starters, round - 1)
+  }
+
+  read_schedule(graph, starters, rounds, max((end else 0) - 1, 0))
+}
+
+// Returns how much more weight a node needed to switch by the deadline, or at all if there's none.
+pub fn shortfall(graph: Graph, rounds: [Size?], node: Size, deadline: Int? = none) -> Int {
+  spec set = switched_before(rounds, deadline)
 
   require node < graph.size(), rounds.size == graph.size()
   proved require weight_from(graph, set, node) < graph.thresholds[node]
@@ -196,7 +218,7 @@ pub fn shortfall(graph: Graph, rounds: [Size?], node: Size) -> Int {
   for at, link in graph.incoming[node] {
     invariant lacking == graph.thresholds[node] - weight_along(graph.incoming[node][..at], set)
 
-    if rounds[link.from] is not none { lacking -= link.weight }
+    if is_before(rounds[link.from], deadline) { lacking -= link.weight }
   }
 
   lacking

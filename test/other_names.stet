@@ -5,7 +5,7 @@
 must terminate
 must not panic
 
-import cascades { Edge, Network, Node, both_ways }
+import cascades { Edge, Network, Node, Target, both_ways }
 
 data WrongAnswer { what: Text }
 
@@ -15,7 +15,9 @@ fn check(is_right: Bool, what: Str) {
 
 // One function can't fail with the Problems of several types of name, so they're caught here.
 fn check_names<Name: Key + Ordered + Copy + Owned>(first: Name, second: Name) {
-  check_calls(first, second) catch cascades.Problem(_) { check(false, "no call is refused") }
+  check_calls(first, second) catch cascades.Problem(_) | cascades.DeadlineProblem(_) {
+    check(false, "no call is refused")
+  }
 }
 
 // Makes every call, on two names that are given in order.
@@ -26,6 +28,10 @@ fn check_calls<Name: Key + Ordered + Copy + Owned>(first: Name, second: Name) {
   check(network.spread([second]).rounds.map(names => names.size) == [1, 1], "the change spreads")
   check(network.find_starters(network.names) == [first], "one starter is enough")
   check(network.prune(network.names, network.names) == [second], "the first starter is dropped")
+
+  targets = [second, first].map(name => Target<Name> { name, deadline: 0 })
+  timings = network.check_plan([first], targets).map(verdict => verdict.timing)
+  check(timings == [:on_time, :late(none)], "only a starter is on time for round 0")
 }
 
 data Route { stops: List<Text> }

@@ -2,7 +2,7 @@
 
 import random
 
-import cascades { Edge, Fate, Network, Node, Switch }
+import cascades { Edge, Fate, Network, Node, Switch, Target, Timing, Verdict }
 
 pub data Sample { nodes: List<Node<Int>>, edges: List<Edge<Int>> }
 
@@ -91,5 +91,44 @@ pub fn Sample.missed(self, starters: [Int], targets: [Int]) -> List<Int> {
 pub fn Sample.is_minimal(self, starters: [Int], targets: [Int]) -> Bool {
   @missed(starters, targets).is_empty() and starters.all(member => {
     not @missed(starters.filter(other => other != member), targets).is_empty()
+  })
+}
+
+// Some are listed again with another deadline. Most deadlines are tight, and some are distant.
+pub fn Sample.some_targets(self, edit rng: random.Rng, percent: Int) -> List<Target<Int>> {
+  deadlines: List<Int?> = [
+    none,
+    none,
+    0,
+    1,
+    1,
+    2,
+    2,
+    3,
+    4,
+    @nodes.size - 1,
+    @nodes.size,
+    Int.max_value(),
+  ]
+  names = @some_names(edit rng, percent) + @some_names(edit rng, 10)
+  names.map(name => Target { name, deadline: deadlines[rng.below(deadlines.size)] })
+}
+
+pub fn Sample.verdicts(self, starters: [Int], targets: [Target<Int>]) -> List<Verdict<Int>> {
+  rounds = @rounds(starters)
+  @nodes.filter(node => targets.any(target => target.name == node.name)).map(node => {
+    listed = targets.filter(target => target.name == node.name)
+    deadline = listed.filter_map(target => target.deadline).min()
+    last = min(deadline else rounds.size, rounds.size)
+    timing: Timing = if rounds.first_items(last + 1).flatten().has(node.name) {
+      :on_time
+    } else if last == 0 {
+      :late(none)
+    } else {
+      :late(Int(node.threshold - @weight_from(rounds[..last].flatten(), node.name)))
+    }
+
+    round = rounds.find_where(names => names.has(node.name))
+    Verdict { name: node.name, deadline, round, timing }
   })
 }

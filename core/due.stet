@@ -1,0 +1,57 @@
+// When each node has to have switched, and what it means for a starting set to be on time.
+
+import ./graph { Graph }
+import ./rule { is_in, outcome, switched_by, weight_from }
+import ./spread { is_schedule, switched_before }
+
+// The last round in which a node may switch.
+pub type Deadline = Int where it >= 0
+
+// What's asked of one node. A list of these has one for each node of the graph.
+pub type Due = not_a_target | some_day | by_round(Deadline)
+
+pub fn Due.deadline(self) -> Deadline? {
+  if self is :by_round(last) { last } else { none }
+}
+
+// Whether it's good enough to switch in this round, or never if that's none.
+pub fn Due.allows(self, round: Size?) -> Bool {
+  match self {
+    :not_a_target => true
+    :some_day => round is not none
+    :by_round(last) => round is some(actual) and actual <= last
+  }
+}
+
+// What's due once the node is also listed as a target with this deadline.
+pub fn Due.tightened(self, deadline: Deadline?) -> Due {
+  match (self, deadline) {
+    (:by_round(known), some(last)) => :by_round(min(known, last))
+    (:by_round(_), none) => self
+    (_, some(last)) => :by_round(last)
+    (_, none) => :some_day
+  }
+}
+
+// Whether the rule switches this node by when it's due.
+pub spec fn meets_due(graph: Graph, starters: [Size], node: Int, due: Due) -> Bool {
+  match due {
+    :not_a_target => true
+    :some_day => is_in(outcome(graph, starters), node)
+    :by_round(last) => is_in(switched_by(graph, starters, last), node)
+  }
+}
+
+// A schedule shows whether a node is on time. A late one lacked some weight, unless it had to
+// start.
+pub proof fn read_due(graph: Graph, starters: [Size], rounds: [Size?], node: Size, due: Due) {
+  require is_schedule(graph, starters, rounds), node < rounds.size
+  claim meets_due(graph, starters, node, due) == due.allows(rounds[node])
+  claim if not due.allows(rounds[node]) and due.deadline() != 0 {
+    weight_from(graph, switched_before(rounds, due.deadline()), node) < graph.thresholds[node]
+  }
+
+  rule.outcome_is_final(graph, starters, 0)
+  spread.read_schedule(graph, starters, rounds, due.deadline() else 0)
+  spread.read_before(graph, starters, rounds, due.deadline())
+}

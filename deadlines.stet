@@ -1,0 +1,127 @@
+// The calls for targets that have to switch by a given round.
+
+part of cascades
+
+// The deadline is the last round in which the node may switch, so with 0 it has to be a starter.
+// With none, it only has to switch some day. If a node is listed twice, the earlier deadline
+// counts.
+pub data Target<Name: Owned> { name: Name, deadline: Int? = none }
+
+// Why some deadlines were refused. The calls that take deadlines can fail with a Problem too.
+pub type DeadlineProblem<Name: Owned> =
+  // Of the targets with a negative deadline, this one sorts first.
+  | negative_deadline(Name)
+
+pub DeadlineProblem<Name: Owned + Shown> is Shown {
+  fn text(self) -> Text {
+    match self {
+      :negative_deadline(name) => "{name} has a negative deadline"
+    }
+  }
+}
+
+// How one target fares under a plan. `round` is none if it never switches.
+pub data Verdict<Name: Owned> { name: Name, deadline: Int?, round: Size?, timing: Timing }
+
+// A late target holds the weight that it lacked, which is at least 1: its threshold, less the
+// weight from neighbors that switched before the deadline's round, or ever if it has no deadline.
+// With a deadline of 0 it holds none, since no weight would help.
+pub type Timing = on_time | late(Int?)
+
+// Says how each distinct target fares if these nodes start, in order of name. A plan that misses
+// some targets isn't refused.
+pub fn Network.check_plan(self, starters: [Name], targets: [Target<Name>]) -> List<Verdict<Name>>
+    fails Problem<Name> | DeadlineProblem<Name> {
+  spec names = target_names(targets)
+
+  claim succeeds == (has_valid_deadlines(targets) and @has_all(starters) and @has_all(names))
+  claim if fails DeadlineProblem(problem) { is_first_negative_deadline(problem, targets) }
+  claim if fails Problem(problem) {
+    has_valid_deadlines(targets) and @is_first_unknown(problem, starters + names)
+  }
+
+  claim if succeeds {
+    listed = result.map(verdict => verdict.name)
+    is_ascending(listed) and has_same_members(listed, names)
+  }
+
+  claim if succeeds {
+    every verdict in result {
+      is_earliest_deadline(targets, verdict.name, verdict.deadline)
+        and @is_verdict(starters, verdict)
+    }
+  }
+
+  check_deadlines(targets)
+  wanted = targets.map(target => target.name)
+  @check_names(starters + wanted)
+  dues = @dues_of(targets)
+  switched_in = switch_rounds(@graph, @numbers_of(starters))
+  goals = @sorted_numbers_of(wanted)
+  var verdicts = List<Verdict<Name>>()
+  for at, goal in goals {
+    invariant verdicts.size == at
+    invariant every each, verdict in verdicts {
+      verdict.name == @names[goals[each]] and verdict.deadline == dues[goals[each]].deadline()
+    }
+
+    invariant every verdict in verdicts { @is_verdict(starters, verdict) }
+
+    verdicts.push(@verdict_of(goal, dues[goal], switched_in, starters))
+  }
+
+  verdicts
+}
+
+fn check_deadlines<Name: Key + Ordered + Copy + Owned>(targets: [Target<Name>])
+    fails DeadlineProblem<Name> {
+  claim succeeds == has_valid_deadlines(targets)
+  claim if fails problem { is_first_negative_deadline(problem, targets) }
+
+  negative = targets.filter(target => target.deadline is some(last) and last < 0)
+  if negative.map(target => target.name).min() is some(name) { fail :negative_deadline(name) }
+}
+
+// Returns what's due of each node, which keeps no trace of the targets' order or repeats.
+fn Network.dues_of(self, targets: [Target<Name>]) -> List<Due> {
+  proved require has_valid_deadlines(targets), @has_all(target_names(targets))
+  claim @are_dues_of(result, targets)
+
+  var dues = List.filled(@names.size, Due.not_a_target)
+  for at, target in targets {
+    invariant @are_dues_of(dues, targets[..at])
+
+    number = @numbers[target.name]
+    dues[number] = dues[number].tightened(target.deadline)
+  }
+
+  dues
+}
+
+// Only the claims use `starters`.
+fn Network.verdict_of(
+  self,
+  number: Size,
+  due: Due,
+  switched_in: [Size?],
+  starters: [Name],
+) -> Verdict<Name> {
+  proved require number < @names.size, is_schedule(@graph, @numbered(starters), switched_in)
+  proved require due is not :not_a_target
+  claim result.name == @names[number] and result.deadline == due.deadline()
+  claim @is_verdict(starters, result)
+
+  round = switched_in[number]
+  deadline = due.deadline()
+  proof read_due(@graph, @numbered(starters), switched_in, number, due)
+  proof spread.read_before(@graph, @numbered(starters), switched_in, deadline)
+  timing: Timing = if due.allows(round) {
+    :on_time
+  } else if deadline == 0 {
+    :late(none)
+  } else {
+    :late(shortfall(@graph, switched_in, number, deadline))
+  }
+
+  Verdict { name: @names[number], deadline, round, timing }
+}
