@@ -73,3 +73,56 @@ pub spec fn Network.is_verdict(self, starters: [Name], verdict: Verdict<Name>) -
       and lacking == threshold - weight_from(@graph, early_enough, node)
   }
 }
+
+pub spec fn Network.are_on_time(self, starters: [Name], targets: [Target<Name>]) -> Bool {
+  every target in targets { @is_on_time(starters, target.name, target.deadline) }
+}
+
+// Whether every target is on time, but not without any one of the starters.
+pub spec fn Network.is_minimal_on_time(self, starters: [Name], targets: [Target<Name>]) -> Bool {
+  @are_on_time(starters, targets) and every member in starters {
+    not @are_on_time(starters.filter(other => other != member), targets)
+  }
+}
+
+// A negative deadline is reported first. Otherwise every target is in reach, and the problem lists
+// just those that are late when all the allowed nodes start, with the rounds that they then make.
+pub spec fn Network.is_deadline_refusal(
+  self,
+  problem: DeadlineProblem<Name>,
+  allowed: [Name],
+  targets: [Target<Name>],
+) -> Bool {
+  :too_late(late) = problem else return is_first_negative_deadline(problem, targets)
+  has_valid_deadlines(targets)
+    and @has_all(allowed)
+    and @reaches(allowed, target_names(targets))
+    and @are_late_targets(late, allowed, targets)
+}
+
+// Whether these are all the late targets and no others, in order, each with its round.
+pub spec fn Network.are_late_targets(
+  self,
+  late: [LateTarget<Name>],
+  starters: [Name],
+  targets: [Target<Name>],
+) -> Bool {
+  is_ascending(late.map(each => each.name))
+    and (every each in late { @switches_in(starters, each.name, each.earliest_round) })
+    and (every each in late { @is_late_target(starters, targets, each.name) })
+    and every target in targets {
+      @is_on_time(starters, target.name, target.deadline)
+        or any each in late { each.name == target.name }
+    }
+}
+
+pub spec fn Network.is_late_target(
+  self,
+  starters: [Name],
+  targets: [Target<Name>],
+  name: Name,
+) -> Bool {
+  any target in targets {
+    target.name == name and not @is_on_time(starters, name, target.deadline)
+  }
+}

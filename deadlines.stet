@@ -11,11 +11,19 @@ pub data Target<Name: Owned> { name: Name, deadline: Int? = none }
 pub type DeadlineProblem<Name: Owned> =
   // Of the targets with a negative deadline, this one sorts first.
   | negative_deadline(Name)
+  // These targets are late even if every node that's allowed to start does.
+  | too_late(List<LateTarget<Name>>)
+
+pub data LateTarget<Name: Owned> { name: Name, earliest_round: Size }
 
 pub DeadlineProblem<Name: Owned + Shown> is Shown {
   fn text(self) -> Text {
     match self {
       :negative_deadline(name) => "{name} has a negative deadline"
+      :too_late(targets) => {
+        rounds = targets.map(late => "{late.name} could make round {late.earliest_round}")
+        "these targets can't be on time: {rounds.join(", ")}"
+      }
     }
   }
 }
@@ -71,6 +79,79 @@ pub fn Network.check_plan(self, starters: [Name], targets: [Target<Name>]) -> Li
   }
 
   verdicts
+}
+
+// Tries each starter in order of name, and drops it if every target is still on time. Returns the
+// rest in order of name.
+pub fn Network.prune_on_time(self, starters: [Name], targets: [Target<Name>]) -> List<Name>
+    fails Problem<Name> | DeadlineProblem<Name> {
+  claim succeeds == (@has_all(starters) and @are_on_time(starters, targets))
+  claim if fails DeadlineProblem(problem) { @is_deadline_refusal(problem, starters, targets) }
+  claim if fails Problem(problem) {
+    has_valid_deadlines(targets) and @is_refusal(problem, starters, target_names(targets))
+  }
+
+  claim if succeeds {
+    @is_minimal_on_time(result, targets) and result.all(name => starters.has(name))
+  }
+
+  claim if succeeds { is_ascending(result) }
+
+  (members, dues) = @checked_dues(starters, targets)
+  names = @names_of(prune_on_time(@graph, members, dues))
+  proof minimal_on_time_by_name(self, names, targets, dues)
+  names
+}
+
+// Returns the starters' numbers and what's due of each node, if those starters are on time.
+fn Network.checked_dues(self, starters: [Name], targets: [Target<Name>]) -> (List<Size>, List<Due>)
+    fails Problem<Name> | DeadlineProblem<Name> {
+  claim succeeds == (@has_all(starters) and @are_on_time(starters, targets))
+  claim if fails DeadlineProblem(problem) { @is_deadline_refusal(problem, starters, targets) }
+  claim if fails Problem(problem) {
+    has_valid_deadlines(targets) and @is_refusal(problem, starters, target_names(targets))
+  }
+
+  claim if succeeds {
+    has_valid_deadlines(targets) and @has_all(target_names(targets))
+  }
+
+  claim if succeeds {
+    result.0 == @sorted_numbers_of(starters) and result.1 == @dues_of(targets)
+  }
+
+  claim if succeeds {
+    @are_dues_of(result.1, targets) and is_on_time(@graph, result.0, result.1)
+  }
+
+  proof on_time_is_valid(self, starters, targets)
+  check_deadlines(targets)
+  (members, _, switched_in) = @checked_numbers(starters, targets.map(target => target.name))
+  dues = @dues_of(targets)
+  proof spread.schedule_ignores_order(@graph, members, @numbered(starters), switched_in)
+  proof on_time_by_name(self, starters, targets, dues)
+  proof more_starters_are_on_time(@graph, @numbered(starters), members, dues)
+  late = @late_targets(switched_in, dues)
+  proof late_targets_are_right(self, starters, targets, switched_in, dues, late)
+  if not late.is_empty() { fail DeadlineProblem<Name>.too_late(late) }
+  (members, dues)
+}
+
+// Returns the nodes that switch, but only after their deadlines.
+fn Network.late_targets(self, switched_in: [Size?], dues: [Due]) -> List<LateTarget<Name>> {
+  require switched_in.size == @names.size, dues.size == @names.size
+  claim @lists_late(result, switched_in, dues, @names.size)
+
+  var late = List<LateTarget<Name>>()
+  for number, name in @names {
+    invariant @lists_late(late, switched_in, dues, number)
+
+    if switched_in[number] is some(round) and not dues[number].allows(round) {
+      late.push(LateTarget { name, earliest_round: round })
+    }
+  }
+
+  late
 }
 
 fn check_deadlines<Name: Key + Ordered + Copy + Owned>(targets: [Target<Name>])

@@ -1,8 +1,9 @@
 // When each node has to have switched, and what it means for a starting set to be on time.
 
 import ./graph { Graph }
+import ./order { is_ascending }
 import ./rule { is_in, outcome, switched_by, weight_from }
-import ./spread { is_schedule, switched_before }
+import ./spread { is_schedule, switch_rounds, switched_before }
 
 // The last round in which a node may switch.
 pub type Deadline = Int where it >= 0
@@ -54,4 +55,56 @@ pub proof fn read_due(graph: Graph, starters: [Size], rounds: [Size?], node: Siz
   rule.outcome_is_final(graph, starters, 0)
   spread.read_schedule(graph, starters, rounds, due.deadline() else 0)
   spread.read_before(graph, starters, rounds, due.deadline())
+}
+
+pub spec fn is_on_time(graph: Graph, starters: [Size], dues: [Due]) -> Bool {
+  every node, due in dues { meets_due(graph, starters, node, due) }
+}
+
+// Without any one of the members, they and the other starters leave a target late.
+pub spec fn has_none_to_spare(graph: Graph, members: [Size], others: [Size], dues: [Due]) -> Bool {
+  every member in members {
+    not is_on_time(graph, members.filter(each => each != member) + others, dues)
+  }
+}
+
+pub proof fn more_starters_are_on_time(graph: Graph, few: [Size], many: [Size], dues: [Due]) {
+  require every starter in few { many.has(starter) }
+  claim if is_on_time(graph, few, dues) { is_on_time(graph, many, dues) }
+
+  prove every node, due in dues {
+    if meets_due(graph, few, node, due) { meets_due(graph, many, node, due) }
+  } by {
+    spec last: Int = due.deadline() else graph.thresholds.size
+    rule.more_starters_or_rounds(graph, few, many, last, last)
+  }
+}
+
+pub proof fn read_dues(graph: Graph, starters: [Size], rounds: [Size?], dues: [Due]) {
+  require is_schedule(graph, starters, rounds), dues.size == rounds.size
+  claim every node, due in dues {
+    meets_due(graph, starters, node, due) == due.allows(rounds[node])
+  } by {
+    read_due(graph, starters, rounds, node, due)
+  }
+}
+
+pub fn spreads_on_time(graph: Graph, starters: [Size], dues: [Due]) -> Bool {
+  proved require graph.has_all(starters), dues.size == graph.size()
+  claim result == is_on_time(graph, starters, dues)
+
+  rounds = switch_rounds(graph, starters)
+  proof read_dues(graph, starters, rounds, dues)
+  allow_all(dues, rounds)
+}
+
+pub fn allow_all(dues: [Due], rounds: [Size?]) -> Bool {
+  require dues.size == rounds.size
+  claim result == every node, due in dues { due.allows(rounds[node]) }
+
+  for node, due in dues {
+    if not due.allows(rounds[node]) { return false }
+  }
+
+  true
 }

@@ -1,7 +1,7 @@
 // Runs a cascade one round at a time.
 
 import ./graph { Graph, Link }
-import ./order { is_ascending }
+import ./order { has_same_members, is_ascending }
 import ./rule { is_in, is_settled, outcome, switched_by, weight_from }
 import ./tally { Tally }
 
@@ -38,6 +38,16 @@ pub proof fn read_schedule(graph: Graph, starters: [Size], rounds: [Size?], roun
     if rounds[node] is some(first) and first > round {
       rule.more_starters_or_rounds(graph, starters, starters, round, first - 1)
     }
+  }
+}
+
+pub proof fn schedule_ignores_order(graph: Graph, a: [Size], b: [Size], rounds: [Size?]) {
+  require has_same_members(a, b), is_schedule(graph, a, rounds)
+  claim is_schedule(graph, b, rounds)
+
+  prove every round: Size { switched_by(graph, a, round) == switched_by(graph, b, round) } by {
+    rule.more_starters_or_rounds(graph, a, b, round, round)
+    rule.more_starters_or_rounds(graph, b, a, round, round)
   }
 }
 

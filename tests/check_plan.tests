@@ -1,6 +1,6 @@
 import random
 
-import cascades { DeadlineProblem, Network, Verdict }
+import cascades { DeadlineProblem, LateTarget, Network, Verdict }
 import ./helpers { chain_of_five, network_of, targets_of }
 import ./model { Sample, Scale }
 
@@ -42,8 +42,18 @@ test "a check is refused for a negative deadline, and then for an unknown name" 
 expect chain_of_five().check_plan(["a"], []).is_empty()
 
 test "a problem with deadlines says what's wrong" {
-  problems: List<DeadlineProblem<Text>> = [:negative_deadline("c")]
-  expect problems.map(problem => "{problem}") == ["c has a negative deadline"]
+  problems: List<DeadlineProblem<Text>> = [
+    :negative_deadline("c"),
+    :too_late([
+      LateTarget { name: "d", earliest_round: 2 },
+      LateTarget { name: "e", earliest_round: 3 },
+    ]),
+  ]
+
+  expect problems.map(problem => "{problem}") == [
+    "c has a negative deadline",
+    "these targets can't be on time: d could make round 2, e could make round 3",
+  ]
 }
 
 test "a check agrees with the model" (seed: u64) {

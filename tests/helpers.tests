@@ -23,3 +23,7 @@ pub fn chain_of_five() -> Network<Text> {
     [("a", "b", 1), ("b", "c", 1), ("c", "d", 1), ("d", "e", 1)],
   )
 }
+
+pub fn all_by<Name: Copy + Owned>(names: [Name], deadline: Int?) -> List<Target<Name>> {
+  names.map(name => Target<Name> { name, deadline })
+}

@@ -2,7 +2,7 @@
 
 import random
 
-import cascades { Edge, Fate, Network, Node, Switch, Target, Timing, Verdict }
+import cascades { Edge, Fate, LateTarget, Network, Node, Switch, Target, Timing, Verdict }
 
 pub data Sample { nodes: List<Node<Int>>, edges: List<Edge<Int>> }
 
@@ -131,4 +131,29 @@ pub fn Sample.verdicts(self, starters: [Int], targets: [Target<Int>]) -> List<Ve
     round = rounds.find_where(names => names.has(node.name))
     Verdict { name: node.name, deadline, round, timing }
   })
+}
+
+pub fn Sample.is_on_time(self, starters: [Int], targets: [Target<Int>]) -> Bool {
+  rounds = @rounds(starters)
+  targets.all(target => {
+    rounds.find_where(names => names.has(target.name)) is some(round)
+      and round <= (target.deadline else round)
+  })
+}
+
+// The targets that switch, but after their deadlines.
+pub fn Sample.too_late(self, starters: [Int], targets: [Target<Int>]) -> List<LateTarget<Int>> {
+  @verdicts(starters, targets).filter(verdict => verdict.timing is :late(_)).filter_map(verdict => {
+    verdict.round.map(round => LateTarget { name: verdict.name, earliest_round: round })
+  })
+}
+
+pub fn Sample.pruned_on_time(self, starters: [Int], targets: [Target<Int>]) -> List<Int> {
+  var kept = @names().filter(name => starters.has(name))
+  for name in @names() {
+    others = kept.filter(other => other != name)
+    if @is_on_time(others, targets) { kept = others }
+  }
+
+  kept
 }

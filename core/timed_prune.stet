@@ -1,0 +1,76 @@
+// Drops the members of a starting set that its targets don't need in order to be on time.
+
+import ./due { Due, has_none_to_spare, is_on_time, more_starters_are_on_time, spreads_on_time }
+import ./graph { Graph }
+import ./order { has_no_repeats, is_ascending }
+
+// Tries each member in turn, and drops it if the rest are still on time. All of `members` together
+// have to be on time.
+pub fn prune_on_time(graph: Graph, members: [Size], dues: [Due]) -> List<Size> {
+  proved require graph.has_all(members), has_no_repeats(members), dues.size == graph.size()
+  proved require is_on_time(graph, members, dues)
+  claim is_on_time(graph, result, dues) and has_none_to_spare(graph, result, [], dues)
+  claim result.size <= members.size and every member in result { members.has(member) }
+  claim has_no_repeats(result) and (not is_ascending(members) or is_ascending(result))
+
+  var kept = List<Size>(), at = 0, streak = 0
+  while at < members.size {
+    invariant 0 <= streak <= at <= members.size and kept.size <= at
+    invariant every member in kept { members[..at].has(member) }
+    invariant has_no_repeats(kept) and (not is_ascending(members) or is_ascending(kept))
+    invariant is_on_time(graph, kept + members[at..], dues)
+    invariant has_none_to_spare(graph, kept, members[at..], dues)
+    decreases (members.size - at, streak)
+
+    // If several members can go together, each would have gone in its turn. So the longer a streak
+    // of drops has lasted, the more are tried at once.
+    end = min(at + 1 + streak / 4, members.size)
+    if spreads_on_time(graph, kept + members[end..], dues) {
+      proof fewer_others(graph, kept, members[at..], members[end..], dues)
+      streak += end - at
+      at = end
+    } else if end > at + 1 {
+      streak /= 4
+    } else {
+      proof one_more_needed(graph, kept, members[at..], dues)
+      kept.push(members[at])
+      streak = 0
+      at = end
+    }
+  }
+
+  kept
+}
+
+// A member that was needed beside many others is still needed beside fewer.
+proof fn fewer_others(graph: Graph, kept: [Size], many: [Size], few: [Size], dues: [Due]) {
+  require has_none_to_spare(graph, kept, many, dues), every other in few { many.has(other) }
+  claim has_none_to_spare(graph, kept, few, dues)
+
+  prove every member in kept {
+    not is_on_time(graph, kept.filter(each => each != member) + few, dues)
+  } by {
+    spec rest = kept.filter(each => each != member)
+    more_starters_are_on_time(graph, rest + few, rest + many, dues)
+  }
+}
+
+// Moves the first of the untried members to those that are kept.
+proof fn one_more_needed(graph: Graph, kept: [Size], untried: [Size], dues: [Due]) {
+  require untried.size > 0, has_none_to_spare(graph, kept, untried, dues)
+  require not is_on_time(graph, kept + untried[1..], dues)
+  claim has_none_to_spare(graph, kept + [untried[0]], untried[1..], dues)
+  claim kept + [untried[0]] + untried[1..] == kept + untried
+
+  spec longer = kept + [untried[0]]
+  prove every member in longer {
+    not is_on_time(graph, longer.filter(each => each != member) + untried[1..], dues)
+  } by {
+    spec rest = longer.filter(each => each != member) + untried[1..]
+    if member == untried[0] {
+      more_starters_are_on_time(graph, rest, kept + untried[1..], dues)
+    } else {
+      more_starters_are_on_time(graph, rest, kept.filter(each => each != member) + untried, dues)
+    }
+  }
+}
