@@ -3,7 +3,7 @@
 import ./graph { Graph }
 import ./order { is_ascending }
 import ./rule { is_in, outcome, switched_by, weight_from }
-import ./spread { is_schedule, switch_rounds, switched_before }
+import ./spread { is_schedule, switched_before }
 
 // The last round in which a node may switch.
 pub type Deadline = Int where it >= 0
@@ -87,15 +87,6 @@ pub proof fn read_dues(graph: Graph, starters: [Size], rounds: [Size?], dues: [D
   } by {
     read_due(graph, starters, rounds, node, due)
   }
-}
-
-pub fn spreads_on_time(graph: Graph, starters: [Size], dues: [Due]) -> Bool {
-  proved require graph.has_all(starters), dues.size == graph.size()
-  claim result == is_on_time(graph, starters, dues)
-
-  rounds = switch_rounds(graph, starters)
-  proof read_dues(graph, starters, rounds, dues)
-  allow_all(dues, rounds)
 }
 
 pub fn allow_all(dues: [Due], rounds: [Size?]) -> Bool {

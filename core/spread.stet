@@ -234,6 +234,6 @@ pub fn shortfall(graph: Graph, rounds: [Size?], node: Size, deadline: Int? = non
   lacking
 }
 
-spec fn weight_along(links: [Link], set: [Bool]) -> Int {
+pub spec fn weight_along(links: [Link], set: [Bool]) -> Int {
   links.sum(link => if is_in(set, link.from) { link.weight } else { 0 })
 }

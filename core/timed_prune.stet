@@ -1,8 +1,10 @@
 // Drops the members of a starting set that its targets don't need in order to be on time.
 
-import ./due { Due, has_none_to_spare, is_on_time, more_starters_are_on_time, spreads_on_time }
+import ./due { Due, has_none_to_spare, is_on_time, more_starters_are_on_time }
 import ./graph { Graph }
 import ./order { has_no_repeats, is_ascending }
+import ./spread
+import ./timetable { Timetable }
 
 // Tries each member in turn, and drops it if the rest are still on time. All of `members` together
 // have to be on time.
@@ -13,6 +15,7 @@ pub fn prune_on_time(graph: Graph, members: [Size], dues: [Due]) -> List<Size> {
   claim result.size <= members.size and every member in result { members.has(member) }
   claim has_no_repeats(result) and (not is_ascending(members) or is_ascending(result))
 
+  var timetable = Timetable(graph, dues, members)
   var kept = List<Size>(), at = 0, streak = 0
   while at < members.size {
     invariant 0 <= streak <= at <= members.size and kept.size <= at
@@ -20,12 +23,25 @@ pub fn prune_on_time(graph: Graph, members: [Size], dues: [Due]) -> List<Size> {
     invariant has_no_repeats(kept) and (not is_ascending(members) or is_ascending(kept))
     invariant is_on_time(graph, kept + members[at..], dues)
     invariant has_none_to_spare(graph, kept, members[at..], dues)
+    invariant identical(timetable.draft.graph, graph) and timetable.dues == dues
+    invariant timetable.is_schedule_of(kept + members[at..])
     decreases (members.size - at, streak)
 
     // If several members can go together, each would have gone in its turn. So the longer a streak
     // of drops has lasted, the more are tried at once.
     end = min(at + 1 + streak / 4, members.size)
-    if spreads_on_time(graph, kept + members[end..], dues) {
+    spec rest = kept + members[end..]
+    proof spread.schedule_ignores_order(
+      graph,
+      kept + members[at..],
+      members[at..end] + rest,
+      timetable.rounds,
+    )
+
+    // Once a change has gone far, it's quicker to run the whole cascade again than to follow it.
+    can_go = timetable.try_drop(members[at..end], proof_only(rest), graph.size())
+      else timetable.try_starters(copy kept + members[end..])
+    if can_go {
       proof fewer_others(graph, kept, members[at..], members[end..], dues)
       streak += end - at
       at = end
