@@ -9,7 +9,8 @@ part deadlines, deadline_terms, proofs/deadlines
 part laws, meaning, naming, refusals, reordering, proofs/laws, proofs/reordering
 
 import ./core/due {
-  Due, has_none_to_spare, is_on_time, meets_due, more_starters_are_on_time, read_due, read_dues,
+  Due, has_none_to_spare, is_on_time, lists_targets, meets_due, more_starters_are_on_time, read_due,
+  read_dues,
 }
 import ./core/graph { Graph, Link }
 import ./core/order { has_no_repeats, has_same_members, is_ascending, never_falls }
@@ -17,6 +18,7 @@ import ./core/propose { long_way_is_no_smaller, propose }
 import ./core/prune { prune }
 import ./core/rule { are_all_needed, is_in, outcome, reaches, switched_by, weight_from }
 import ./core/spread { gives_weight, is_schedule, shortfall, supporters, switch_rounds }
+import ./core/timed_propose { propose_on_time }
 import ./core/timed_prune { prune_on_time }
 
 // A node switches once the weight from its switched neighbors is at least its threshold. Its name

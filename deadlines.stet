@@ -81,6 +81,74 @@ pub fn Network.check_plan(self, starters: [Name], targets: [Target<Name>]) -> Li
   verdicts
 }
 
+// Proposes a small starting set with which every target is on time, in order of name. Some target
+// is late without any one of its members, and it has no more members than there are distinct
+// targets. If the proposal of `find_starters` is on time, it's that. Otherwise the long way round
+// sets no limit on its size, and a later deadline isn't promised a smaller set.
+pub fn Network.find_starters_on_time(self, targets: [Target<Name>]) -> List<Name>
+    fails Problem<Name> | DeadlineProblem<Name> {
+  spec names = target_names(targets)
+
+  claim succeeds == (has_valid_deadlines(targets) and @has_all(names))
+  claim if fails DeadlineProblem(problem) { is_first_negative_deadline(problem, targets) }
+  claim if fails Problem(problem) {
+    has_valid_deadlines(targets) and @is_first_unknown(problem, names)
+  }
+
+  claim if succeeds {
+    @is_minimal_on_time(result, targets) and is_ascending(result)
+  }
+
+  claim if succeeds { result.size <= @sorted_numbers_of(names).size }
+
+  proof everyone_is_on_time(self, targets)
+  @find_starters_on_time_among(@names, targets)
+}
+
+// Does the same, choosing only from the candidates. The limit on its size only holds if every
+// target is a candidate.
+pub fn Network.find_starters_on_time_among(
+  self,
+  candidates: [Name],
+  targets: [Target<Name>],
+) -> List<Name> fails Problem<Name> | DeadlineProblem<Name> {
+  spec names = target_names(targets)
+
+  claim succeeds == (@has_all(candidates) and @are_on_time(candidates, targets))
+  claim if fails DeadlineProblem(problem) { @is_deadline_refusal(problem, candidates, targets) }
+  claim if fails Problem(problem) {
+    has_valid_deadlines(targets) and @is_refusal(problem, candidates, names)
+  }
+
+  claim if succeeds {
+    @is_minimal_on_time(result, targets) and result.all(name => candidates.has(name))
+  }
+
+  claim if succeeds { is_ascending(result) and @has_all(names) }
+  claim if succeeds and names.all(name => candidates.has(name)) {
+    result.size <= @sorted_numbers_of(names).size
+  }
+
+  claim if succeeds and @find_starters_among(candidates, names) returns first {
+    if @are_on_time(first, targets) { result == first }
+  }
+
+  (allowed, dues) = @checked_dues(candidates, targets)
+  wanted = targets.map(target => target.name)
+  goals = @sorted_numbers_of(wanted)
+  proof goals_are_listed(self, targets, dues, goals)
+  usual = @find_starters_among(candidates, wanted)
+  starters = @names_of(propose_on_time(@graph, allowed, goals, dues, @numbers_of(usual)))
+  prove if names.all(name => candidates.has(name)) {
+    every goal in goals { allowed.has(goal) }
+  }
+
+  proof minimal_on_time_by_name(self, starters, targets, dues)
+  proof on_time_by_name(self, usual, targets, dues)
+  proof same_names(self, starters, usual)
+  starters
+}
+
 // Tries each starter in order of name, and drops it if every target is still on time. Returns the
 // rest in order of name.
 pub fn Network.prune_on_time(self, starters: [Name], targets: [Target<Name>]) -> List<Name>

@@ -28,6 +28,7 @@ fn use_all<Name: Key + Ordered + Copy + Owned>(
   _ = network.prune(names, names)
   targets = names.map(name => Target<Name> { name, deadline: 1 })
   _ = network.check_plan(names, targets)
+  _ = network.find_starters_on_time(targets)
   _ = network.prune_on_time(names, targets)
 
   // These steps prove nothing new, but they have the laws proved for this type of name too. Each

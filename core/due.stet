@@ -1,8 +1,8 @@
 // When each node has to have switched, and what it means for a starting set to be on time.
 
 import ./graph { Graph }
-import ./order { is_ascending }
-import ./rule { is_in, outcome, switched_by, weight_from }
+import ./order { has_same_members, is_ascending }
+import ./rule { are_all_needed, is_in, outcome, switched_by, weight_from }
 import ./spread { is_schedule, switched_before }
 
 // The last round in which a node may switch.
@@ -89,13 +89,76 @@ pub proof fn read_dues(graph: Graph, starters: [Size], rounds: [Size?], dues: [D
   }
 }
 
-pub fn allow_all(dues: [Due], rounds: [Size?]) -> Bool {
-  require dues.size == rounds.size
-  claim result == every node, due in dues { due.allows(rounds[node]) }
+// Whether these are just the nodes that are late in this schedule, in order.
+pub spec fn lists_late(nodes: [Size], dues: [Due], rounds: [Size?]) -> Bool {
+  dues.size == rounds.size and is_ascending(nodes) and every node: Size {
+    nodes.has(node) == (node < dues.size and not dues[node].allows(rounds[node]))
+  }
+}
 
+pub fn late_nodes(dues: [Due], rounds: [Size?]) -> List<Size> {
+  require dues.size == rounds.size
+  claim lists_late(result, dues, rounds)
+  claim result.is_empty() == every node, due in dues { due.allows(rounds[node]) }
+
+  var late = List<Size>()
   for node, due in dues {
-    if not due.allows(rounds[node]) { return false }
+    if not due.allows(rounds[node]) { late.push(node) }
   }
 
-  true
+  late
+}
+
+// Whether these are just the nodes of which something is due, in order.
+pub spec fn lists_targets(targets: [Size], dues: [Due]) -> Bool {
+  is_ascending(targets) and every node: Size {
+    targets.has(node) == (node < dues.size and dues[node] is not :not_a_target)
+  }
+}
+
+pub proof fn starting_the_late_is_enough(graph: Graph, few: [Size], many: [Size], dues: [Due]) {
+  require dues.size == graph.thresholds.size, every starter in few { many.has(starter) }
+  require every node, due in dues { meets_due(graph, few, node, due) or many.has(node) }
+  claim is_on_time(graph, many, dues)
+
+  prove every node, due in dues { meets_due(graph, many, node, due) } by {
+    spec last: Int = due.deadline() else graph.thresholds.size
+    rule.more_starters_or_rounds(graph, few, many, last, last)
+    rule.more_starters_or_rounds(graph, many, many, 0, last)
+  }
+}
+
+pub proof fn needed_at_all_is_needed_in_time(
+  graph: Graph,
+  members: [Size],
+  targets: [Size],
+  dues: [Due],
+) {
+  require lists_targets(targets, dues), are_all_needed(graph, [], members, targets)
+  claim has_none_to_spare(graph, members, [], dues)
+
+  prove every member in members {
+    not is_on_time(graph, members.filter(each => each != member), dues)
+  } by {
+    spec rest = members.filter(each => each != member)
+    prove not rule.reaches(graph, rest, targets)
+    prove every target in targets {
+      if meets_due(graph, rest, target, dues[target]) { is_in(outcome(graph, rest), target) }
+    } by {
+      rule.outcome_is_final(graph, rest, dues[target].deadline() else 0)
+    }
+  }
+}
+
+pub proof fn minimal_in_any_order(graph: Graph, a: [Size], b: [Size], dues: [Due]) {
+  require has_same_members(a, b), is_on_time(graph, a, dues), has_none_to_spare(graph, a, [], dues)
+  claim is_on_time(graph, b, dues) and has_none_to_spare(graph, b, [], dues)
+
+  more_starters_are_on_time(graph, a, b, dues)
+  prove every member in b {
+    not is_on_time(graph, b.filter(each => each != member), dues)
+  } by {
+    spec rest_of_a = a.filter(each => each != member)
+    more_starters_are_on_time(graph, b.filter(each => each != member), rest_of_a, dues)
+  }
 }

@@ -1,5 +1,5 @@
 import ./draft { Draft }
-import ./due { Due, allow_all, is_on_time, read_dues }
+import ./due { Due, is_on_time, late_nodes, read_dues }
 import ./graph { Graph }
 import ./spread { is_schedule, switch_rounds }
 
@@ -79,7 +79,7 @@ pub fn Timetable.try_starters(edit self, starters: [Size]) -> Bool {
 
   rounds = switch_rounds(@draft.graph, starters)
   proof read_dues(@draft.graph, starters, rounds, @dues)
-  if not allow_all(@dues, rounds) { return false }
+  if not late_nodes(@dues, rounds).is_empty() { return false }
   @rounds = rounds
   @draft = Draft(@draft.graph, rounds)
   true

@@ -27,7 +27,7 @@ test "dropping starters gives the schedule of a fresh cascade, or changes nothin
     dropped = starters.filter(_ => rng.below(starters.size + 1) < 2)
     rest = starters.filter(node => not dropped.has(node))
     can_go = timetable.try_drop(dropped, proof_only(rest), max_work)
-    expect can_go == allow_all(dues, switch_rounds(graph, rest))
+    expect can_go == late_nodes(dues, switch_rounds(graph, rest)).is_empty()
       or (can_go is none and max_work == 30)
     if can_go == true { starters = rest }
     expect timetable.rounds == switch_rounds(graph, starters)

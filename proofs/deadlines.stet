@@ -159,3 +159,49 @@ proof fn late_targets_are_right<Name: Key + Ordered + Copy + Owned>(
 
   prove if late.size > 0 { network.is_late_target(starters, targets, late[0].name) }
 }
+
+proof fn goals_are_listed<Name: Key + Ordered + Copy + Owned>(
+  network: Network<Name>,
+  targets: [Target<Name>],
+  dues: [Due],
+  goals: [Size],
+) {
+  require network.are_dues_of(dues, targets), is_ascending(goals)
+  require every number: Size {
+    goals.has(number)
+      == (number < network.names.size and target_names(targets).has(network.names[number]))
+  }
+
+  claim lists_targets(goals, dues)
+}
+
+// If every node starts, no valid target is missed or late.
+proof fn everyone_is_on_time<Name: Key + Ordered + Copy + Owned>(
+  network: Network<Name>,
+  targets: [Target<Name>],
+) {
+  claim every name in network.names { network.ever_switches(network.names, name) }
+  claim if has_valid_deadlines(targets) and network.has_all(target_names(targets)) {
+    network.are_on_time(network.names, targets)
+  }
+
+  spec all = network.numbered(network.names)
+  rule.outcome_is_final(network.graph, all, 0)
+  if has_valid_deadlines(targets) and network.has_all(target_names(targets)) {
+    prove every target in targets {
+      network.is_on_time(network.names, target.name, target.deadline)
+    } by {
+      prove network.names.has(target.name)
+      rule.more_starters_or_rounds(network.graph, all, all, 0, target.deadline else 0)
+    }
+  }
+}
+
+proof fn same_names<Name: Key + Ordered + Copy + Owned>(
+  network: Network<Name>,
+  a: [Name],
+  b: [Name],
+) {
+  require network.has_all(a), network.has_all(b)
+  claim if network.numbered(a) == network.numbered(b) { a == b }
+}

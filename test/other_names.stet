@@ -33,6 +33,7 @@ fn check_calls<Name: Key + Ordered + Copy + Owned>(first: Name, second: Name) {
   timings = network.check_plan([first], targets).map(verdict => verdict.timing)
   check(timings == [:on_time, :late(none)], "only a starter is on time for round 0")
   check(network.prune_on_time(network.names, targets) == network.names, "both have to stay")
+  check(network.find_starters_on_time(targets) == network.names, "both have to start")
 }
 
 data Route { stops: List<Text> }
