@@ -6,6 +6,7 @@ import ./due {
   more_starters_are_on_time,
 }
 import ./graph { Graph }
+import ./influence { influences }
 import ./order { has_no_repeats, is_ascending }
 import ./rule { are_all_needed }
 import ./spread { is_schedule, switch_rounds }
@@ -50,6 +51,13 @@ pub fn propose_on_time(
   latest_first = candidates.sorted_by(node => -(rounds[node] else Size.largest()))
   proof more_starters_are_on_time(graph, candidates, latest_first, dues)
   var best = pruned_in_order(graph, latest_first, dues)
+
+  // With much less time than that cascade takes, it's often better to start well connected nodes.
+  influence = influences(graph, dues, late.filter_map(node => dues[node].deadline()).max() else 0)
+  weakest_first = candidates.sorted_by(node => influence[node])
+  proof more_starters_are_on_time(graph, candidates, weakest_first, dues)
+  strongest = pruned_in_order(graph, weakest_first, dues)
+  if strongest.size < best.size { best = strongest }
 
   // Where few targets are late, or there are few at all, it may be best to start them.
   proof late_nodes_can_start(graph, usual, rounds, late, dues)

@@ -130,3 +130,18 @@ test "a chain gets the fewest starters that can be, however it's named" (seed: u
   deadline = rng.below(20)
   expect starters_needed(network, names, deadline) == names.size.ceil_div(deadline + 1)
 }
+
+// Each newcomer meets four people, and is likelier to meet those who already know many. Going
+// backward through the usual cascade leaves over 150 starters here.
+test "the best connected nodes are started when time is short" {
+  var rng = random.new(1), edges: List<Edge<Int>> = [Edge { from: 0, to: 1 }]
+  for to in 2..1000 {
+    for _ in 0..4 {
+      known = edges[rng.below(edges.size)]
+      edges.push(Edge { from: if rng.below(2) == 0 { known.from } else { known.to }, to })
+    }
+  }
+
+  network = half_needed(1000, edges)
+  expect starters_needed(network, network.names, 6) <= 90
+}
