@@ -166,7 +166,7 @@ pub fn Network.prune_on_time(self, starters: [Name], targets: [Target<Name>]) ->
   claim if succeeds { is_ascending(result) }
 
   (members, dues) = @checked_dues(starters, targets)
-  names = @names_of(prune_on_time(@graph, members, dues))
+  names = @names_of(prune_on_time(@graph, members, dues).kept)
   proof minimal_on_time_by_name(self, names, targets, dues)
   names
 }

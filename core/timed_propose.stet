@@ -10,7 +10,10 @@ import ./influence { influences }
 import ./order { has_no_repeats, is_ascending }
 import ./rule { are_all_needed }
 import ./spread { is_schedule, switch_rounds }
-import ./timed_prune { prune_on_time }
+import ./timed_prune { Pruned, prune_on_time }
+
+// A proposal has 10 s on a network of this size, where one prune can take 5 s.
+const timed_size = 10_000
 
 // Some of the candidates, in order, that are on time, but not without any one of them.
 pub spec fn is_proposal(graph: Graph, candidates: [Size], dues: [Due], members: [Size]) -> Bool {
@@ -47,23 +50,44 @@ pub fn propose_on_time(
 
   prove not dues[late[0]].allows(rounds[late[0]])
 
-  // Going backward through the usual cascade leaves starters just where it would fall behind.
-  latest_first = candidates.sorted_by(node => -(rounds[node] else Size.largest()))
-  proof more_starters_are_on_time(graph, candidates, latest_first, dues)
-  var best = pruned_in_order(graph, latest_first, dues)
-
-  // With much less time than that cascade takes, it's often better to start well connected nodes.
-  influence = influences(graph, dues, late.filter_map(node => dues[node].deadline()).max() else 0)
-  weakest_first = candidates.sorted_by(node => influence[node])
-  proof more_starters_are_on_time(graph, candidates, weakest_first, dues)
-  strongest = pruned_in_order(graph, weakest_first, dues)
-  if strongest.size < best.size { best = strongest }
+  last_missed = late.filter_map(node => dues[node].deadline()).max() else 0
+  var best = search(graph, candidates, dues, rounds, last_missed)
 
   // Where few targets are late, or there are few at all, it may be best to start them.
   proof late_nodes_can_start(graph, usual, rounds, late, dues)
   best = no_larger_than(graph, candidates, dues, best, copy usual + late)
   proof due.starting_the_late_is_enough(graph, [], targets, dues)
   no_larger_than(graph, candidates, dues, best, targets)
+}
+
+// Prunes all the candidates in each of two orders, and returns the smaller set.
+fn search(
+  graph: Graph,
+  candidates: [Size],
+  dues: [Due],
+  usual_rounds: [Size?],
+  last_missed: Int,
+) -> List<Size> {
+  proved require graph.has_all(candidates), has_no_repeats(candidates)
+  proved require dues.size == graph.size(), usual_rounds.size == graph.size()
+  proved require is_on_time(graph, candidates, dues)
+  claim is_proposal(graph, candidates, dues, result)
+
+  // When time is short, it's usually best to start the best connected nodes.
+  influence = influences(graph, dues, last_missed)
+  weakest_first = candidates.sorted_by(node => influence[node])
+  proof more_starters_are_on_time(graph, candidates, weakest_first, dues)
+  first = pruned_in_order(graph, weakest_first, dues)
+
+  // At worst, a prune runs about one cascade for each node. There isn't time for two that are slow.
+  if first.cascades > max(graph.size(), timed_size) / 3 { return first.kept }
+
+  // Going backward through the usual cascade leaves starters just where it would fall behind.
+  // That's better on chains and grids, and where starters only help in combination.
+  latest_first = candidates.sorted_by(node => -(usual_rounds[node] else Size.largest()))
+  proof more_starters_are_on_time(graph, candidates, latest_first, dues)
+  second = pruned_in_order(graph, latest_first, dues)
+  if second.kept.size < first.kept.size { second.kept } else { first.kept }
 }
 
 // Returns the proposal, unless the rival is a smaller set of candidates. Then it prunes that.
@@ -84,21 +108,21 @@ fn no_larger_than(
     return proposal
   }
 
-  pruned_in_order(graph, rival, dues)
+  pruned_in_order(graph, rival, dues).kept
 }
 
 // Prunes the members in the order that they're given, and sorts those that stay.
-fn pruned_in_order(graph: Graph, members: [Size], dues: [Due]) -> List<Size> {
+fn pruned_in_order(graph: Graph, members: [Size], dues: [Due]) -> Pruned {
   proved require graph.has_all(members), has_no_repeats(members), dues.size == graph.size()
   proved require is_on_time(graph, members, dues)
-  claim is_proposal(graph, members, dues, result) and result.size <= members.size
+  claim is_proposal(graph, members, dues, result.kept) and result.kept.size <= members.size
 
-  var kept = prune_on_time(graph, members, dues)
-  spec unsorted = kept
-  kept.sort()
-  prove has_no_repeats(kept)
-  proof due.minimal_in_any_order(graph, unsorted, kept, dues)
-  kept
+  var pruned = prune_on_time(graph, members, dues)
+  spec unsorted = pruned.kept
+  pruned.kept.sort()
+  prove has_no_repeats(pruned.kept)
+  proof due.minimal_in_any_order(graph, unsorted, pruned.kept, dues)
+  pruned
 }
 
 proof fn late_nodes_can_start(

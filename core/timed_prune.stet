@@ -6,19 +6,23 @@ import ./order { has_no_repeats, is_ascending }
 import ./spread
 import ./timetable { Timetable }
 
+// The members that stay, and how many whole cascades were run, which is most of the cost.
+pub data Pruned { kept: List<Size>, cascades: Size }
+
 // Tries each member in turn, and drops it if the rest are still on time. All of `members` together
 // have to be on time.
-pub fn prune_on_time(graph: Graph, members: [Size], dues: [Due]) -> List<Size> {
+pub fn prune_on_time(graph: Graph, members: [Size], dues: [Due]) -> Pruned {
   proved require graph.has_all(members), has_no_repeats(members), dues.size == graph.size()
   proved require is_on_time(graph, members, dues)
-  claim is_on_time(graph, result, dues) and has_none_to_spare(graph, result, [], dues)
-  claim result.size <= members.size and every member in result { members.has(member) }
-  claim has_no_repeats(result) and (not is_ascending(members) or is_ascending(result))
+  claim is_on_time(graph, result.kept, dues) and has_none_to_spare(graph, result.kept, [], dues)
+  claim result.kept.size <= members.size and every member in result.kept { members.has(member) }
+  claim has_no_repeats(result.kept) and (not is_ascending(members) or is_ascending(result.kept))
 
   var timetable = Timetable(graph, dues, members)
-  var kept = List<Size>(), at = 0, streak = 0
+  var kept = List<Size>(), at = 0, streak = 0, cascades = 0
   while at < members.size {
     invariant 0 <= streak <= at <= members.size and kept.size <= at
+    invariant 0 <= cascades <= 2 * at - streak
     invariant every member in kept { members[..at].has(member) }
     invariant has_no_repeats(kept) and (not is_ascending(members) or is_ascending(kept))
     invariant is_on_time(graph, kept + members[at..], dues)
@@ -39,8 +43,11 @@ pub fn prune_on_time(graph: Graph, members: [Size], dues: [Due]) -> List<Size> {
     )
 
     // Once a change has gone far, it's quicker to run the whole cascade again than to follow it.
-    can_go = timetable.try_drop(members[at..end], proof_only(rest), graph.size())
-      else timetable.try_starters(copy kept + members[end..])
+    can_go = timetable.try_drop(members[at..end], proof_only(rest), graph.size()) else {
+      cascades += 1
+      timetable.try_starters(copy kept + members[end..])
+    }
+
     if can_go {
       proof fewer_others(graph, kept, members[at..], members[end..], dues)
       streak += end - at
@@ -55,7 +62,7 @@ pub fn prune_on_time(graph: Graph, members: [Size], dues: [Due]) -> List<Size> {
     }
   }
 
-  kept
+  Pruned { kept, cascades }
 }
 
 // A member that was needed beside many others is still needed beside fewer.
