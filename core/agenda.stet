@@ -6,8 +6,6 @@ pub data Visit { node: Size, round: Size }
 
 fn is_sooner(a: Visit, b: Visit) -> Bool { a.round < b.round }
 
-pub spec fn Agenda.count(self) -> Int { @visits.items().size }
-
 // Whether the node will be visited in this round or an earlier one.
 pub spec fn Agenda.visits_by(self, node: Int, round: Int) -> Bool {
   opaque
@@ -36,9 +34,7 @@ pub fn Agenda.add(edit self, visit: Visit) {
 
 // Takes one of the visits whose round is the earliest.
 pub fn Agenda.pop(edit self) -> Visit? {
-  claim if result is some(visit) {
-    (old self).visits_by(visit.node, visit.round) and @count() < (old self).count()
-  }
+  claim if result is some(visit) { (old self).visits_by(visit.node, visit.round) }
 
   claim every node: Size {
     every round: Size {

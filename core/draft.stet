@@ -7,7 +7,7 @@ import ./due { Due, is_on_time }
 import ./fit { fits, fits_before, is_in_range, weight_before }
 import ./graph { Graph }
 import ./rule { weight_from }
-import ./spread { is_before, is_schedule, switched_before, weight_along }
+import ./spread { comes_before, is_before, is_schedule, switched_before, weight_along }
 
 pub type Draft {
   pub readonly graph: read Graph,
@@ -89,14 +89,14 @@ pub fn Draft.drop_starters(
   }
 
   proof fit.schedule_fits(@graph, dropped + rest, @rounds)
-  loop {
+  while work_left > 0 {
     invariant identical(@graph, old @graph)
       and @is_draft_of(old @rounds)
       and is_in_range(@graph, @rounds)
-    invariant has_valid_visits(@graph, rest, agenda) and work_left >= 0
+    invariant has_valid_visits(@graph, rest, agenda)
     invariant every each: Size { @is_in_hand(rest, agenda, each) }
-    decreases (work_left, agenda.count())
 
+    work_left -= 1
     Visit { node, round } = agenda.pop() else {
       proof fit.fit_is_schedule(@graph, rest, @rounds)
       return :finished
@@ -104,7 +104,7 @@ pub fn Draft.drop_starters(
 
     prove fits_before(@graph, rest, @rounds, min(round, @rounds.size))
     if is_before(@rounds[node], round) or round > @graph.size() { continue }
-    work_left -= 1 + @graph.incoming[node].size + @graph.outgoing[node].size
+    work_left -= @graph.incoming[node].size + @graph.outgoing[node].size
     if work_left < 0 { return :gave_up }
     chance = next_chance(@graph, @rounds, node, round)
     if (chance == round) != (@rounds[node] == round) {
@@ -120,6 +120,8 @@ pub fn Draft.drop_starters(
       agenda.add(Visit { node, round: next })
     }
   }
+
+  :gave_up
 }
 
 // Takes a node out of this round, or brings it forward to this round, and plans the visits that
@@ -131,7 +133,7 @@ fn Draft.flip(
   starters: ProofOnly<List<Size>>,
   edit agenda: Agenda,
 ) {
-  proved require node < @rounds.size, round <= @rounds.size, not is_before(@rounds[node], round)
+  proved require node < @rounds.size, round <= @rounds.size, not comes_before(@rounds[node], round)
   proved require has_valid_visits(@graph, starters, agenda), round > 0 or not starters.has(node)
   proved require fits_before(@graph, starters, @rounds, round)
   proved require every each: Size { each == node or @is_in_hand(starters, agenda, each) }

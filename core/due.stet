@@ -1,7 +1,7 @@
 // When each node has to have switched, and what it means for a starting set to be on time.
 
 import ./graph { Graph }
-import ./order { has_same_members, is_ascending }
+import ./order { has_no_repeats, has_same_members, is_ascending }
 import ./rule { are_all_needed, is_in, outcome, switched_by, weight_from }
 import ./spread { is_schedule, switched_before }
 
@@ -109,9 +109,9 @@ pub fn late_nodes(dues: [Due], rounds: [Size?]) -> List<Size> {
   late
 }
 
-// Whether these are just the nodes of which something is due, in order.
+// Whether these are just the nodes of which something is due, with no repeats.
 pub spec fn lists_targets(targets: [Size], dues: [Due]) -> Bool {
-  is_ascending(targets) and every node: Size {
+  has_no_repeats(targets) and every node: Size {
     targets.has(node) == (node < dues.size and dues[node] is not :not_a_target)
   }
 }

@@ -4,7 +4,7 @@
 import ./due { Due, is_on_time }
 import ./graph { Graph }
 import ./rule { is_in, switched_by, weight_from }
-import ./spread { is_before, is_schedule, switched_before }
+import ./spread { comes_before, is_schedule, switched_before }
 
 // The weight that a node receives from those that are listed for an earlier round than this.
 pub spec fn weight_before(graph: Graph, rounds: [Size?], node: Size, round: Size) -> Int {
@@ -29,7 +29,7 @@ pub spec fn is_ready(
 // Unless it has already switched, the node is listed for this round just if it's ready then.
 pub spec fn fits(graph: Graph, starters: [Size], rounds: [Size?], node: Size, round: Size) -> Bool {
   node < rounds.size
-    and (is_before(rounds[node], round)
+    and (comes_before(rounds[node], round)
       or (rounds[node] == round) == is_ready(graph, starters, rounds, node, round))
 }
 
@@ -68,7 +68,7 @@ proof fn right_so_far(graph: Graph, starters: [Size], rounds: [Size?], last: Siz
 
   if last > 0 { right_so_far(graph, starters, rounds, last - 1) }
   prove every node in 0..rounds.size {
-    is_before(rounds[node], last + 1) == is_in(switched_by(graph, starters, last), node)
+    comes_before(rounds[node], last + 1) == is_in(switched_by(graph, starters, last), node)
   } by {
     prove fits(graph, starters, rounds, node, last)
   }
@@ -94,7 +94,7 @@ pub proof fn deadline_is_missed(
   round: Size,
 ) {
   require rounds.size == graph.thresholds.size, dues.size == rounds.size, node < rounds.size
-  require fits_before(graph, starters, rounds, round), not is_before(rounds[node], round)
+  require fits_before(graph, starters, rounds, round), not comes_before(rounds[node], round)
   require not is_ready(graph, starters, rounds, node, round)
   require dues[node] is :by_round(last) and last <= round
   claim not is_on_time(graph, starters, dues)
@@ -117,12 +117,12 @@ pub proof fn one_node_moves(
   require a.size == graph.thresholds.size, b.size == a.size, moved < a.size
   require every other in 0..a.size { other == moved or a[other] == b[other] }
   claim if weight_before(graph, a, node, round) > weight_before(graph, b, node, round) {
-    is_before(a[moved], round)
-      and not is_before(b[moved], round)
+    comes_before(a[moved], round)
+      and not comes_before(b[moved], round)
       and any link in graph.outgoing[moved] { link.to == node }
   }
 
-  if not is_before(a[moved], round) or is_before(b[moved], round) {
+  if not comes_before(a[moved], round) or comes_before(b[moved], round) {
     rule.weight_grows(graph, switched_before(a, round), switched_before(b, round), node)
   } else if every link in graph.outgoing[moved] { link.to != node } {
     prove every link in graph.links { link.from != moved or link.to != node }

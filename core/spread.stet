@@ -195,7 +195,13 @@ pub fn supporters(graph: Graph, rounds: [Size?], node: Size, first: Int, end: In
 }
 
 // Whether one round comes before another, where none stands for never.
+pub spec fn comes_before(round: Size?, end: Int?) -> Bool {
+  round is some(actual) and not (end is some(limit) and limit <= actual)
+}
+
 pub fn is_before(round: Size?, end: Int?) -> Bool {
+  claim result == comes_before(round, end)
+
   actual = round else return false
   limit = end else return true
   actual < limit
@@ -203,7 +209,7 @@ pub fn is_before(round: Size?, end: Int?) -> Bool {
 
 // The nodes that switch before round `end`, or at all if that's none.
 pub spec fn switched_before(rounds: [Size?], end: Int?) -> [Bool] {
-  rounds.map(round => is_before(round, end))
+  rounds.map(round => comes_before(round, end))
 }
 
 pub proof fn read_before(graph: Graph, starters: [Size], rounds: [Size?], end: Int?) {

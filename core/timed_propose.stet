@@ -15,10 +15,9 @@ import ./timed_prune { Pruned, prune_on_time }
 // A proposal has 10 s on a network of this size, where one prune can take 5 s.
 const timed_size = 10_000
 
-// Some of the candidates, in order, that are on time, but not without any one of them.
+// Some of the candidates that are on time, but not without any one of them.
 pub spec fn is_proposal(graph: Graph, candidates: [Size], dues: [Due], members: [Size]) -> Bool {
-  is_ascending(members)
-    and (every member in members { candidates.has(member) })
+  (every member in members { candidates.has(member) })
     and is_on_time(graph, members, dues)
     and has_none_to_spare(graph, members, [], dues)
 }
@@ -31,12 +30,15 @@ pub fn propose_on_time(
   dues: [Due],
   usual: [Size],
 ) -> List<Size> {
-  proved require graph.has_all(candidates), is_ascending(candidates), dues.size == graph.size()
+  proved require graph.has_all(candidates),
+    has_no_repeats(candidates),
+    dues.size == graph.thresholds.size
   proved require lists_targets(targets, dues), is_on_time(graph, candidates, dues)
-  proved require is_ascending(usual), every member in usual { candidates.has(member) }
+  proved require has_no_repeats(usual), every member in usual { candidates.has(member) }
   proved require are_all_needed(graph, [], usual, targets)
   proved require usual.size <= targets.size or any target in targets { not candidates.has(target) }
   claim is_proposal(graph, candidates, dues, result)
+  claim if is_ascending(usual) { is_ascending(result) }
   claim if is_on_time(graph, usual, dues) { result == usual }
   claim if every target in targets { candidates.has(target) } { result.size <= targets.size }
 
@@ -69,9 +71,9 @@ fn search(
   last_missed: Int,
 ) -> List<Size> {
   proved require graph.has_all(candidates), has_no_repeats(candidates)
-  proved require dues.size == graph.size(), usual_rounds.size == graph.size()
+  proved require dues.size == graph.thresholds.size, usual_rounds.size == graph.thresholds.size
   proved require is_on_time(graph, candidates, dues)
-  claim is_proposal(graph, candidates, dues, result)
+  claim is_proposal(graph, candidates, dues, result) and is_ascending(result)
 
   // When time is short, it's usually best to start the best connected nodes.
   influence = influences(graph, dues, last_missed)
@@ -98,10 +100,11 @@ fn no_larger_than(
   take proposal: List<Size>,
   rival: [Size],
 ) -> List<Size> {
-  proved require graph.has_all(candidates), dues.size == graph.size()
+  proved require graph.has_all(candidates), dues.size == graph.thresholds.size
   proved require is_proposal(graph, candidates, dues, proposal)
   proved require has_no_repeats(rival), is_on_time(graph, rival, dues)
   claim is_proposal(graph, candidates, dues, result)
+  claim if is_ascending(old proposal) { is_ascending(result) }
   claim if every member in rival { candidates.has(member) } { result.size <= rival.size }
 
   if proposal.size <= rival.size or not Set.of(candidates).has_all(Set.of(rival)) {
@@ -113,9 +116,10 @@ fn no_larger_than(
 
 // Prunes the members in the order that they're given, and sorts those that stay.
 fn pruned_in_order(graph: Graph, members: [Size], dues: [Due]) -> Pruned {
-  proved require graph.has_all(members), has_no_repeats(members), dues.size == graph.size()
+  proved require graph.has_all(members), has_no_repeats(members), dues.size == graph.thresholds.size
   proved require is_on_time(graph, members, dues)
-  claim is_proposal(graph, members, dues, result.kept) and result.kept.size <= members.size
+  claim is_proposal(graph, members, dues, result.kept) and is_ascending(result.kept)
+  claim result.kept.size <= members.size
 
   var pruned = prune_on_time(graph, members, dues)
   spec unsorted = pruned.kept

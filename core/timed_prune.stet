@@ -12,7 +12,7 @@ pub data Pruned { kept: List<Size>, cascades: Size }
 // Tries each member in turn, and drops it if the rest are still on time. All of `members` together
 // have to be on time.
 pub fn prune_on_time(graph: Graph, members: [Size], dues: [Due]) -> Pruned {
-  proved require graph.has_all(members), has_no_repeats(members), dues.size == graph.size()
+  proved require graph.has_all(members), has_no_repeats(members), dues.size == graph.thresholds.size
   proved require is_on_time(graph, members, dues)
   claim is_on_time(graph, result.kept, dues) and has_none_to_spare(graph, result.kept, [], dues)
   claim result.kept.size <= members.size and every member in result.kept { members.has(member) }

@@ -22,7 +22,7 @@ pub spec fn Timetable.is_schedule_of(self, starters: [Size]) -> Bool {
 
 pub fn Timetable.new(graph: Graph, dues: [Due], starters: [Size]) -> Timetable {
   proved require graph.has_all(starters),
-    dues.size == graph.size(),
+    dues.size == graph.thresholds.size,
     is_on_time(graph, starters, dues)
   claim identical(result.draft.graph, graph) and result.dues == dues
   claim result.is_schedule_of(starters)
