@@ -46,6 +46,57 @@ demo/main.stet is a longer example.
 
 A call fails with a `Problem` if a name isn't a node's, a node has two different thresholds, a weight is negative, or the allowed starters can't reach the targets. Every list of names that you get back is sorted.
 
+## Deadlines
+A `Target` may have a deadline, which is the last round in which it may switch. With 0 it has to be a starter, and with none it's on time if it ever switches. If a target is listed more than once, its earliest deadline counts.
+
+```stet
+import local/cascades { Edge, Network, Node, Target }
+
+fn main() {
+  // The chain a → b → c → d → e.
+  names: List<Text> = ["a", "b", "c", "d", "e"]
+  nodes = names.map(name => Node<Text> { name, threshold: 1 })
+  edges = List.filled_by(4, at => Edge<Text> { from: names[at], to: names[at + 1] })
+  network = Network(nodes, edges)
+
+  targets: List<Target<Text>> = [
+    Target { name: "a" },
+    Target { name: "d", deadline: 1 },
+    Target { name: "e", deadline: 2 },
+  ]
+
+  verdict = network.check_plan(["a"], targets)[1]
+  if verdict.timing is :late(some(weight)) and verdict.round is some(round) {
+    Console.print("{verdict.name}: round {round}, lacked {weight}")  // d: round 3, lacked 1
+  }
+
+  Console.print("{network.find_starters_on_time(targets)}")  // ["a", "d"]
+  Console.print("{network.prune_on_time(["a", "b", "c"], targets)}")  // ["a", "c"]
+
+  _ = network.find_starters_on_time_among(["a", "b"], targets) catch :too_late(late) {
+    Console.print("{late.map(each => (each.name, each.earliest_round))}")  // [("d", 2), ("e", 3)]
+  }
+}
+```
+
+| Call | What it does |
+|-|-|
+| `network.check_plan(starters, targets)` | Returns a `Verdict` for each distinct target, in order of name: its deadline, its round if it ever switches, and whether it's on time. A plan that misses targets is reported, and not refused. |
+| `network.find_starters_on_time(targets)` | Proposes a small starting set with which every target is on time. It may start a node that would switch anyway, to save time. |
+| `network.find_starters_on_time_among(candidates, targets)` | Does the same, choosing only from the candidates. |
+| `network.prune_on_time(starters, targets)` | Tries each of your starters in order of name, and drops it if every target is still on time. |
+
+A late target's verdict has the weight that it lacked: its threshold, less the weight from neighbors that switched before the deadline's round. With no deadline, that's the shortfall that `spread` gives. With a deadline of 0 there's no amount, since no weight would help.
+
+These calls report the first of these faults that applies. `check_plan` can only fail with the first two.
+
+| Failure | Its type | What it names |
+|-|-|-|
+| `:negative_deadline` | `DeadlineProblem` | The first such target in order of name. |
+| `:unknown_node` | `Problem` | The first name in order that isn't a node's. |
+| `:out_of_reach` | `Problem` | Every target that never switches, even if every allowed node starts. |
+| `:too_late` | `DeadlineProblem` | Every target that's late even then, each with the earliest round that it could make. |
+
 ## How small a proposal is
 A proposed set has no member to spare. On a network of up to 20,000 distinct nodes, it's also no larger than what the *long way round* leaves: asking for a proposal for every node that the candidates together reach, themselves included, and then pruning that for your targets. For `find_starters`, every node is a candidate. So there, a few targets never take more starters than everything does.
 

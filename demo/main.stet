@@ -1,7 +1,7 @@
 // Seven teams are deciding whether to move to a new build system. Each will move once enough of the
 // teams that it works with have.
 
-import cascades { Edge, Network, Node, Outcome, both_ways }
+import cascades { Edge, Network, Node, Outcome, Target, both_ways }
 
 fn teams() -> Network<Text> {
   nodes: List<Node<Text>> = [
@@ -51,4 +51,12 @@ fn main() {
   volunteers: List<Text> = ["api", "platform", "security", "web"]
   chosen = network.find_starters_among(volunteers, targets)
   Console.print("Of the volunteers, it takes {chosen.join(" and ")}.")
+
+  dated: List<Target<Text>> = [Target { name: "billing" }, Target { name: "mobile", deadline: 1 }]
+  for verdict in network.check_plan(chosen, dated) {
+    if verdict.timing is :late(_) { Console.print("With them, {verdict.name} would be late.") }
+  }
+
+  prompt = network.find_starters_on_time_among(volunteers, dated)
+  Console.print("To be on time, it takes {prompt.join(", ")}.")
 }

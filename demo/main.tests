@@ -1,6 +1,6 @@
 import system { FakeLog, FakeStdout }
 
-test "the demo prints the cascade and both starting sets" {
+test "the demo prints the cascade and each starting set" {
   var stdout = FakeStdout.new()
   code = with Console = edit stdout, Log = FakeLog.new() { main() }
   expect code == 0
@@ -18,5 +18,7 @@ test "the demo prints the cascade and both starting sets" {
     "  web was tipped by api",
     "To move billing, data, mobile, start with billing and platform.",
     "Of the volunteers, it takes platform and security.",
+    "With them, mobile would be late.",
+    "To be on time, it takes platform, security, web.",
   ]
 }

@@ -2,7 +2,7 @@
 
 import random
 
-import cascades { Edge, Network, Node, both_ways }
+import cascades { Edge, Network, Node, Target, both_ways }
 
 data WrongAnswer { what: Text }
 
@@ -59,9 +59,63 @@ fn count_switched(network: Network<Int>, starters: [Int]) -> Int {
   network.spread(starters).rounds.sum(names => names.size)
 }
 
+fn all_by(network: Network<Int>, deadline: Size) -> List<Target<Int>> {
+  network.names.map(name => Target { name, deadline })
+}
+
+fn check_chain_with_deadlines(size: Size) {
+  network = Network(easy_nodes(size), List.filled_by(size - 1, to => Edge { from: to + 1, to }))
+  for deadline in [9, size / 2, 1_000_000_000] {
+    targets = all_by(network, deadline)
+    fewest = size.ceil_div(deadline + 1)
+    check(network.find_starters_on_time(targets).size == fewest, "a chain's proposal is smallest")
+    pruned = network.prune_on_time(network.names, targets)
+    check(pruned.size == fewest, "pruning a chain from its end leaves the fewest")
+    verdicts = network.check_plan(pruned, targets)
+    check(
+      verdicts.count(verdict => verdict.timing is :on_time) == size,
+      "a pruned chain is on time",
+    )
+  }
+}
+
+// Each node is joined to the one before it and to its half, third and fifth, and needs half its
+// weight.
+fn fractions_network(size: Size) -> Network<Int> {
+  edges = both_ways(List.filled_by(size - 1, i => i + 1).flat_map(to => {
+    [to - 1, to / 2, to / 3, to / 5].map(from => Edge { from, to })
+  }))
+
+  var degrees = List.filled(size, 0)
+  for edge in edges { degrees[edge.to] += 1 }
+  Network(List.filled_by(size, name => Node { name, threshold: degrees[name].ceil_div(2) }), edges)
+}
+
+fn check_deadline(network: Network<Int>, deadline: Size) {
+  targets = all_by(network, deadline)
+  for starters in [
+    network.find_starters_on_time(targets),
+    network.prune_on_time(network.names, targets),
+  ] {
+    check(is_everyone_on_time(network, starters, deadline), "everyone is on time")
+    for at in 0..starters.size by 100 {
+      others = starters[..at] + starters[at + 1..]
+      check(not is_everyone_on_time(network, others, deadline), "a deadline needs every starter")
+    }
+  }
+}
+
+fn is_everyone_on_time(network: Network<Int>, starters: [Int], deadline: Size) -> Bool {
+  rounds = network.spread(starters).rounds
+  rounds.first_items(deadline + 1).sum(names => names.size) == network.names.size
+}
+
 fn main() {
   check_chain(200_000)
   check_broom(200_000)
   check_random(10_000)
   check_long_way(20_000)
+  check_chain_with_deadlines(30_000)
+  check_deadline(fractions_network(10_000), 12)
+  check_deadline(random_network(10_000), 12)
 }
