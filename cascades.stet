@@ -5,7 +5,7 @@ pub module
 
 must not panic
 
-part deadlines, deadline_terms, proofs/deadlines
+part deadlines, deadline_laws, deadline_terms, proofs/deadlines
 part laws, meaning, naming, refusals, reordering, proofs/laws, proofs/reordering
 
 import ./core/due {

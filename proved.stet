@@ -59,9 +59,18 @@ fn use_all<Name: Key + Ordered + Copy + Owned>(
 
   // The order of a prune's input.
   proof cascades.prune_ignores_order(network, names, names, names, names)
+
+  // A check and a spread.
+  proof cascades.check_agrees_with_spread(network, names, targets)
   if names.first() is some(name) {
     // Adding starters.
     proof cascades.more_starters_never_hurt(network, [], names, name, 0)
+
+    // Adding starters, with deadlines.
+    proof cascades.more_starters_are_never_late(network, [], names, name, 1)
+
+    // What being on time means.
+    proof cascades.on_time_is_what_spread_shows(network, names, name, 1)
   }
 
   if network.names.size <= 20_000 {

@@ -205,3 +205,41 @@ proof fn same_names<Name: Key + Ordered + Copy + Owned>(
   require network.has_all(a), network.has_all(b)
   claim if network.numbered(a) == network.numbered(b) { a == b }
 }
+
+proof fn only_one_round<Name: Key + Ordered + Copy + Owned>(
+  network: Network<Name>,
+  starters: [Name],
+  verdict: Verdict<Name>,
+) {
+  require network.is_verdict(starters, verdict)
+  claim every round: Size {
+    (verdict.round == round) == network.switches_in(starters, verdict.name, round)
+  } by {
+    spec members = network.numbered(starters)
+    rule.outcome_is_final(network.graph, members, round)
+    if verdict.round is some(own) and own != round {
+      rule.more_starters_or_rounds(
+        network.graph,
+        members,
+        members,
+        min(own, round),
+        max(own, round) - 1,
+      )
+    }
+  }
+}
+
+proof fn same_shortfall<Name: Key + Ordered + Copy + Owned>(
+  network: Network<Name>,
+  starters: [Name],
+  verdict: Verdict<Name>,
+  fate: Fate<Name>,
+) {
+  require network.is_verdict(starters, verdict), network.is_fate(starters, verdict.name, fate)
+  claim if verdict.deadline is none and verdict.timing is :late(lacking) {
+    fate is :fell_short(weight) and lacking == weight
+  }
+
+  spec round: Int = if fate is :switched(switch) { switch.round } else { 0 }
+  rule.outcome_is_final(network.graph, network.numbered(starters), round)
+}
