@@ -5,7 +5,8 @@ pub module
 
 must not panic
 
-part deadlines, deadline_laws, deadline_terms, proofs/deadlines
+part deadlines, deadline_laws, deadline_reordering, deadline_terms
+part proofs/deadlines, proofs/deadline_reordering
 part laws, meaning, naming, refusals, reordering, proofs/laws, proofs/reordering
 
 import ./core/due {

@@ -133,6 +133,14 @@ pub fn Network.find_starters_on_time_among(
     if @are_on_time(first, targets) { result == first }
   }
 
+  // This is all that the law about order needs to know of the body.
+  claim if succeeds {
+    numbers = @sorted_numbers_of(candidates)
+    wanted_numbers = @sorted_numbers_of(names)
+    first = propose(@graph, numbers, wanted_numbers, switch_rounds(@graph, numbers))
+    @numbered(result) == propose_on_time(@graph, numbers, wanted_numbers, @dues_of(targets), first)
+  }
+
   (allowed, dues) = @checked_dues(candidates, targets)
   wanted = targets.map(target => target.name)
   goals = @sorted_numbers_of(wanted)
@@ -164,6 +172,11 @@ pub fn Network.prune_on_time(self, starters: [Name], targets: [Target<Name>]) ->
   }
 
   claim if succeeds { is_ascending(result) }
+
+  // This is all that the law about order needs to know of the body.
+  claim if succeeds {
+    @numbered(result) == prune_on_time(@graph, @sorted_numbers_of(starters), @dues_of(targets)).kept
+  }
 
   (members, dues) = @checked_dues(starters, targets)
   names = @names_of(prune_on_time(@graph, members, dues).kept)

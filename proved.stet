@@ -60,6 +60,15 @@ fn use_all<Name: Key + Ordered + Copy + Owned>(
   // The order of a prune's input.
   proof cascades.prune_ignores_order(network, names, names, names, names)
 
+  // The order of a check's input.
+  proof cascades.check_ignores_order(network, names, names, targets, targets)
+
+  // The order of a search's input, with deadlines. This uses the law for candidates too.
+  proof cascades.timed_search_ignores_order(network, targets, targets)
+
+  // The order of a prune's input, with deadlines.
+  proof cascades.timed_prune_ignores_order(network, names, names, targets, targets)
+
   // A check and a spread.
   proof cascades.check_agrees_with_spread(network, names, targets)
   if names.first() is some(name) {

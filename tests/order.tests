@@ -2,7 +2,7 @@
 
 import random
 
-import cascades { Edge, Network, Node }
+import cascades { Edge, Network, Node, Target }
 import ./model { Scale }
 
 data Input {
@@ -80,4 +80,33 @@ test "order doesn't change a proposal when the search reaches its lookahead limi
   before = input.answers()
   input.shuffle(edit rng)
   expect input.answers() == before
+}
+
+fn Input.timed_answers(
+  self,
+  targets: [Target<Text>],
+) -> (List<cascades.Verdict<Text>>, List<List<Text>>) {
+  network = Network(@nodes, @edges)
+  sets: List<List<Text>> = [
+    network.find_starters_on_time(targets),
+    network.find_starters_on_time_among(@candidates, targets),
+    network.prune_on_time(@candidates, targets),
+  ]
+
+  (network.check_plan(@candidates.filter(name => not @targets.has(name)), targets), sets)
+}
+
+test "neither order nor repeats change an answer about deadlines" (seed: u64) {
+  var rng = random.new(seed)
+  var input = Input.draw(edit rng, 3, 20, 3, each(Scale.all))
+  var targets = (input.targets + input.targets.first_items(9)).map(name => {
+    Target<Text> { name, deadline: if rng.below(4) == 0 { none } else { rng.below(4) } }
+  })
+
+  before = input.timed_answers(targets)
+  input.candidates += copy input.candidates.first_items(9)
+  targets += copy targets.first_items(9)
+  input.shuffle(edit rng)
+  rng.shuffle(edit targets)
+  expect input.timed_answers(targets) == before
 }
