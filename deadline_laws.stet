@@ -23,7 +23,6 @@ pub proof fn on_time_is_what_spread_shows<Name: Key + Ordered + Copy + Owned>(
         network.is_on_time(starters, name, deadline) == (round <= (deadline else round))
       }
     } by {
-      prove network.switches_in(starters, name, round)
       rule.outcome_is_final(network.graph, members, round)
       if round <= last {
         rule.more_starters_or_rounds(network.graph, members, members, round, last)
@@ -63,7 +62,6 @@ pub proof fn check_agrees_with_spread<Name: Key + Ordered + Copy + Owned>(
   if network.check_plan(starters, targets) returns verdicts
       and network.spread(starters) returns shown {
     prove every verdict in verdicts { agrees_with(verdict, shown) } by {
-      prove verdicts.map(each => each.name).has(verdict.name)
       prove network.names.has(verdict.name)
       only_one_round(network, starters, verdict)
       same_shortfall(network, starters, verdict, shown.fates[verdict.name])

@@ -30,12 +30,10 @@ pub proof fn check_ignores_order<Name: Key + Ordered + Copy + Owned>(
     and network.check_plan(starters_b, targets_b) fails _)
 
   same_deadline_refusal(network, starters_a, starters_b, targets_a, targets_b)
-  prove has_same_members(starters_a + target_names(targets_a), starters_b + target_names(targets_b))
   if network.check_plan(starters_a, targets_a) returns a
       and network.check_plan(starters_b, targets_b) returns b {
     order.ascending_is_unique(a.map(verdict => verdict.name), b.map(verdict => verdict.name))
     prove every at in 0..a.size { identical(a[at], b[at]) } by {
-      prove a.map(verdict => verdict.name)[at] == b.map(verdict => verdict.name)[at]
       same_earliest_deadline(targets_a, targets_b, a[at].name, a[at].deadline, b[at].deadline)
       same_round_and_timing(network, starters_a, starters_b, a[at], b[at])
     }

@@ -225,8 +225,6 @@ fn Network.late_targets(self, switched_in: [Size?], dues: [Due]) -> List<LateTar
 
   var late = List<LateTarget<Name>>()
   for number, name in @names {
-    invariant @lists_late(late, switched_in, dues, number)
-
     if switched_in[number] is some(round) and not dues[number].allows(round) {
       late.push(LateTarget { name, earliest_round: round })
     }
@@ -250,9 +248,7 @@ fn Network.dues_of(self, targets: [Target<Name>]) -> List<Due> {
   claim @are_dues_of(result, targets)
 
   var dues = List.filled(@names.size, Due.not_a_target)
-  for at, target in targets {
-    invariant @are_dues_of(dues, targets[..at])
-
+  for target in targets {
     number = @numbers[target.name]
     dues[number] = dues[number].tightened(target.deadline)
   }

@@ -82,7 +82,6 @@ pub fn Draft.drop_starters(
 
   var agenda = Agenda(), work_left: Int = max_work
   for at, node in dropped {
-    invariant has_valid_visits(@graph, rest, agenda)
     invariant every each in dropped[..at] { agenda.visits_by(each, 0) }
 
     agenda.add(Visit { node, round: 0 })
@@ -90,9 +89,6 @@ pub fn Draft.drop_starters(
 
   proof fit.schedule_fits(@graph, dropped + rest, @rounds)
   while work_left > 0 {
-    invariant identical(@graph, old @graph)
-      and @is_draft_of(old @rounds)
-      and is_in_range(@graph, @rounds)
     invariant has_valid_visits(@graph, rest, agenda)
     invariant every each: Size { @is_in_hand(rest, agenda, each) }
 
@@ -102,6 +98,7 @@ pub fn Draft.drop_starters(
       return :finished
     }
 
+    // No visit is left for an earlier round, so those rounds are right.
     prove fits_before(@graph, rest, @rounds, min(round, @rounds.size))
     if is_before(@rounds[node], round) or round > @graph.size() { continue }
     work_left -= @graph.incoming[node].size + @graph.outgoing[node].size
@@ -148,7 +145,6 @@ fn Draft.flip(
   @moved.push(node)
   agenda.add(Visit { node, round })
   for at, link in @graph.outgoing[node] {
-    invariant has_valid_visits(@graph, starters, agenda)
     invariant every each: Size {
       every later: Size {
         if (old agenda).visits_by(each, later) or (each == node and round <= later) {

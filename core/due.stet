@@ -141,7 +141,6 @@ pub proof fn needed_at_all_is_needed_in_time(
     not is_on_time(graph, members.filter(each => each != member), dues)
   } by {
     spec rest = members.filter(each => each != member)
-    prove not rule.reaches(graph, rest, targets)
     prove every target in targets {
       if meets_due(graph, rest, target, dues[target]) { is_in(outcome(graph, rest), target) }
     } by {

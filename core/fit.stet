@@ -50,7 +50,6 @@ pub proof fn schedule_fits(graph: Graph, starters: [Size], rounds: [Size?]) {
   require is_schedule(graph, starters, rounds)
   claim is_in_range(graph, rounds) and fits_before(graph, starters, rounds, rounds.size + 1)
 
-  spread.read_schedule(graph, starters, rounds, rounds.size)
   prove every round: Size {
     every node: Size {
       if node < rounds.size { fits(graph, starters, rounds, node, round) }
@@ -67,11 +66,6 @@ proof fn right_so_far(graph: Graph, starters: [Size], rounds: [Size?], last: Siz
   decreases last
 
   if last > 0 { right_so_far(graph, starters, rounds, last - 1) }
-  prove every node in 0..rounds.size {
-    comes_before(rounds[node], last + 1) == is_in(switched_by(graph, starters, last), node)
-  } by {
-    prove fits(graph, starters, rounds, node, last)
-  }
 }
 
 pub proof fn fit_is_schedule(graph: Graph, starters: [Size], rounds: [Size?]) {
@@ -101,7 +95,6 @@ pub proof fn deadline_is_missed(
 
   if round > 0 { right_so_far(graph, starters, rounds, round - 1) }
   prove not is_in(switched_by(graph, starters, round), node)
-  rule.more_starters_or_rounds(graph, starters, starters, dues[node].deadline() else 0, round)
 }
 
 // Moving one node only changes the weight that its own neighbors receive, and only between its old
@@ -125,7 +118,6 @@ pub proof fn one_node_moves(
   if not comes_before(a[moved], round) or comes_before(b[moved], round) {
     rule.weight_grows(graph, switched_before(a, round), switched_before(b, round), node)
   } else if every link in graph.outgoing[moved] { link.to != node } {
-    prove every link in graph.links { link.from != moved or link.to != node }
     prove weight_from(graph, switched_before(a, round), node)
       == weight_from(graph, switched_before(b, round), node)
   }

@@ -46,6 +46,7 @@ pub proof fn schedule_ignores_order(graph: Graph, a: [Size], b: [Size], rounds: 
   claim is_schedule(graph, b, rounds)
 
   prove every round: Size { switched_by(graph, a, round) == switched_by(graph, b, round) } by {
+    // Each list switches all that the other does.
     rule.more_starters_or_rounds(graph, a, b, round, round)
     rule.more_starters_or_rounds(graph, b, a, round, round)
   }

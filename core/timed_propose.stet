@@ -50,8 +50,6 @@ pub fn propose_on_time(
     return copy usual
   }
 
-  prove not dues[late[0]].allows(rounds[late[0]])
-
   last_missed = late.filter_map(node => dues[node].deadline()).max() else 0
   var best = search(graph, candidates, dues, rounds, last_missed)
 
@@ -124,7 +122,6 @@ fn pruned_in_order(graph: Graph, members: [Size], dues: [Due]) -> Pruned {
   var pruned = prune_on_time(graph, members, dues)
   spec unsorted = pruned.kept
   pruned.kept.sort()
-  prove has_no_repeats(pruned.kept)
   proof due.minimal_in_any_order(graph, unsorted, pruned.kept, dues)
   pruned
 }
@@ -143,6 +140,4 @@ proof fn late_nodes_can_start(
   due.read_dues(graph, starters, rounds, dues)
   due.starting_the_late_is_enough(graph, starters, starters + late, dues)
   spread.read_schedule(graph, starters, rounds, 0)
-  prove every starter in starters { starter >= rounds.size or rounds[starter] == 0 }
-  prove every starter in starters { not late.has(starter) }
 }

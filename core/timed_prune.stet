@@ -93,6 +93,7 @@ proof fn one_more_needed(graph: Graph, kept: [Size], untried: [Size], dues: [Due
     if member == untried[0] {
       more_starters_are_on_time(graph, rest, kept + untried[1..], dues)
     } else {
+      // An earlier member was needed beside all the untried ones, which included this one.
       more_starters_are_on_time(graph, rest, kept.filter(each => each != member) + untried, dues)
     }
   }

@@ -2,15 +2,6 @@
 
 part of cascades
 
-proof fn same_target_names<Name: Key + Ordered + Copy + Owned>(
-  targets_a: [Target<Name>],
-  targets_b: [Target<Name>],
-) {
-  require has_same_members(targets_a, targets_b)
-  claim has_same_members(target_names(targets_a), target_names(targets_b))
-  claim has_valid_deadlines(targets_a) == has_valid_deadlines(targets_b)
-}
-
 proof fn same_earliest_deadline<Name: Key + Ordered + Copy + Owned>(
   targets_a: [Target<Name>],
   targets_b: [Target<Name>],
@@ -33,18 +24,6 @@ proof fn same_dues<Name: Key + Ordered + Copy + Owned>(
     every b: List<Due> {
       if network.are_dues_of(a, targets_a) and network.are_dues_of(b, targets_b) { a == b }
     }
-  } by {
-    prove every number in 0..a.size { a[number] == b[number] } by {
-      if a[number] is not :not_a_target and b[number] is not :not_a_target {
-        same_earliest_deadline(
-          targets_a,
-          targets_b,
-          network.names[number],
-          a[number].deadline(),
-          b[number].deadline(),
-        )
-      }
-    }
   }
 }
 
@@ -60,7 +39,6 @@ proof fn same_round_and_timing<Name: Key + Ordered + Copy + Owned>(
   claim identical(a, b)
 
   same_switches(network, starters_a, starters_b)
-  same_switches_by(network, starters_a, starters_b, a.deadline else 0)
   same_switches_by(network, starters_a, starters_b, (a.deadline else 0) - 1)
   only_one_round(network, starters_a, a)
   only_one_round(network, starters_b, b)
@@ -79,7 +57,6 @@ proof fn same_switches_by<Name: Key + Ordered + Copy + Owned>(
     == switched_by(network.graph, network.numbered(b), round)
 
   spec last = max(round, 0)
-  rule.more_starters_or_rounds(network.graph, network.numbered(a), network.numbered(b), last, last)
   rule.more_starters_or_rounds(network.graph, network.numbered(b), network.numbered(a), last, last)
 }
 
@@ -94,17 +71,8 @@ proof fn same_late_targets<Name: Key + Ordered + Copy + Owned>(
     network.are_late_targets(b, starters, targets)
   claim identical(a, b)
 
-  prove every each in a {
-    any other in b { other.name == each.name }
-  }
-
-  prove every each in b {
-    any other in a { other.name == each.name }
-  }
-
   order.ascending_is_unique(a.map(each => each.name), b.map(each => each.name))
   prove every at in 0..a.size { identical(a[at], b[at]) } by {
-    prove a.map(each => each.name)[at] == b.map(each => each.name)[at]
     spec members = network.numbered(starters)
     spec early = min(a[at].earliest_round, b[at].earliest_round)
     spec late = max(a[at].earliest_round, b[at].earliest_round)
@@ -139,8 +107,6 @@ proof fn same_deadline_refusal<Name: Key + Ordered + Copy + Owned>(
     }
   }
 
-  same_target_names(targets_a, targets_b)
-  same_switches(network, starters_a, starters_b)
   prove every target in targets_a {
     network.is_on_time(starters_a, target.name, target.deadline)
       == network.is_on_time(starters_b, target.name, target.deadline)

@@ -43,17 +43,10 @@ proof fn on_time_by_name<Name: Key + Ordered + Copy + Owned>(
   claim network.are_on_time(starters, targets)
     == is_on_time(network.graph, network.numbered(starters), dues)
 
-  if network.are_on_time(starters, targets) {
-    prove every number, due in dues {
-      meets_due(network.graph, network.numbered(starters), number, due)
-    } by {
-      late_by_name(network, starters, targets, dues, number)
-    }
-  } else if is_on_time(network.graph, network.numbered(starters), dues) {
+  if is_on_time(network.graph, network.numbered(starters), dues) {
     prove every target in targets {
       network.is_on_time(starters, target.name, target.deadline)
     } by {
-      prove network.names.has(target.name)
       late_by_name(network, starters, targets, dues, network.number(target.name))
     }
   }
@@ -93,14 +86,12 @@ proof fn minimal_on_time_by_name<Name: Key + Ordered + Copy + Owned>(
     spec members = network.numbered(starters)
     spec others = starters.filter(other => other != member)
     spec number = network.number(member)
-    prove members.has(number)
     prove every each in network.numbered(others) { each != number and members.has(each) } by {
       prove every other in others { members.has(network.number(other)) }
     }
 
     spec rest = members.filter(each => each != number)
     more_starters_are_on_time(network.graph, network.numbered(others), rest + [], dues)
-    on_time_by_name(network, others, targets, dues)
   }
 }
 
@@ -152,12 +143,7 @@ proof fn late_targets_are_right<Name: Key + Ordered + Copy + Owned>(
   prove every target in targets {
     network.is_on_time(starters, target.name, target.deadline)
       or any each in late { each.name == target.name }
-  } by {
-    prove network.ever_switches(starters, target.name)
-    late_by_name(network, starters, targets, dues, network.number(target.name))
   }
-
-  prove if late.size > 0 { network.is_late_target(starters, targets, late[0].name) }
 }
 
 proof fn goals_are_listed<Name: Key + Ordered + Copy + Owned>(
@@ -191,7 +177,6 @@ proof fn everyone_is_on_time<Name: Key + Ordered + Copy + Owned>(
     prove every target in targets {
       network.is_on_time(network.names, target.name, target.deadline)
     } by {
-      prove network.names.has(target.name)
       rule.more_starters_or_rounds(network.graph, all, all, 0, target.deadline else 0)
     }
   }
