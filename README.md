@@ -104,10 +104,25 @@ A search first looks directly for your targets, and keeps that set unless the lo
 
 A smaller set may still exist. On random networks of ten nodes, between 92 and 99 in 100 proposals were as small as possible, with the fewest where influence is mutual and each node needs a majority. On larger networks a proposal can be several times the smallest, above all where starters only help in combination.
 
+With deadlines, you get the proposal for the same candidates and targets without them, if that's on time. If it's late, **the rule about the long way round doesn't apply, and a later deadline isn't promised a smaller set.** The search then prunes the candidates, trying the least influential first. Unless that took a great many steps, it also prunes them going backward through the late proposal's cascade, and keeps the smaller set. That needn't be the smallest, but it has no member to spare, and if every target is a candidate, a proposal has no more members than there are distinct targets.
+
 ## Speed
 With a million nodes and eight million edges, building a network took about 4 s and `spread` 1.5 s. There's no limit on the work: a call finishes with a full answer, and never fails or stops pruning for lack of time. At worst, a search or a prune runs a whole cascade for each starter, so its time grows with the square of the network's size.
 
 On a random network where every node is a target and needs half of its neighbors' weight, `find_starters` took 0.2 s for 10,000 nodes and 50 s for 100,000, and pruning from all the nodes took three to five times as long. Up to 20,000 nodes, a search also pays for the long way round, which took about 1 s on such a network of that size. That's skipped if the targets are already everything, or if the direct search finds that one starter is enough.
+
+These times are for deadlines, with every node a target and about eight edges for each node. A proposal's time includes the search without deadlines.
+
+| Network | Nodes | Deadline | Proposal | Pruning all the nodes |
+|-|-|-|-|-|
+| Each v is joined to v - 1, v / 2, v / 3 and v / 5, and needs half of its weight | 10,000 | 12 | 0.3 s | 1 s |
+| The same | 10,000 | 1,000,000,000 or none | 0.1 s | 0.6 s |
+| The same | 100,000 | 12 | 13 s | 1.6 s |
+| Random, and each node needs half of its weight | 10,000 | 12 | 2 s | 1 s |
+| The same | 30,000 | 12 | 22 s | 10 s |
+| Random, and every node has an edge to each of two hubs | 10,000 | 1 | 5 s | 5 s |
+
+The last was the slowest of a dozen kinds of network at that size, since nearly every starter takes a whole cascade to try. `check_plan` took about as long as `spread`, which was 1 ms for 10,000 nodes.
 
 ## What's proved
 These are proved for Text and Int names, and for all weights and thresholds.
@@ -115,25 +130,30 @@ These are proved for Text and Int names, and for all weights and thresholds.
 - A node switches in the first round when the weight from already switched neighbors meets its threshold, and `spread` lists it in that round and no other. There's always a round 0, and no other round is empty.
 - `fates` has just the network's nodes. `tipped_by` and `helped_by` name exactly the neighbors whose weight counted, and a shortfall is exact.
 - Adding starters never stops or delays a node.
-- A proposed or pruned set uses only the nodes that you allowed. If you `spread` from it, every target switches, and without any one member, some target doesn't. It's refused only if a name is unknown or no such set exists.
+- Without deadlines, a proposed or pruned set uses only the nodes that you allowed. If you `spread` from it, every target switches, and without any one member, some target doesn't. It's refused only if a name is unknown or no such set exists.
 - `find_starters` never proposes more starters than there are targets.
-- On up to 20,000 nodes, a proposal is no larger than the long way round leaves, and so no larger than the proposal for everything that the candidates reach.
+- On up to 20,000 nodes, a proposal without deadlines is no larger than the long way round leaves, and so no larger than the proposal for everything that the candidates reach.
 - The direct search's set only gives way to a strictly smaller one, and never on a larger network.
-- The order of the nodes, edges, starters, candidates and targets changes no outcome, proposal, pruned set or refusal. Nor does repeating any of them but an edge.
+- `check_plan` lists each distinct target once, with its earliest deadline and the round in which `spread` lists it. It's on time just if it switches by that deadline, and the weight that it lacked is exact. Adding starters never makes a target late.
+- A set that's proposed or pruned for deadlines uses only the nodes that you allowed. If you `spread` from it, every target is on time, and without any one member, some target isn't. It's refused only if a deadline is negative, a name is unknown or no such set exists.
+- If the proposal without deadlines is on time, it's the proposal with them. If every target is a candidate, a proposal for deadlines has no more members than there are distinct targets.
+- A call with deadlines reports the first of the four faults above that applies. `too_late` names exactly the targets that are late when every allowed node starts, with the rounds that they then make.
+- The order of the nodes, edges, starters, candidates and targets changes no outcome, check, proposal, pruned set or refusal. Nor does repeating any of them but an edge.
 - Every list of names that you get back is sorted and has no repeats, as are the keys of `fates`.
 - A `Problem` reports a fault that your input really has, and of several of that kind, the one that sorts first. `out_of_reach` names exactly the targets that are missed.
 - `both_ways` returns your edges, and then the opposite of each with the same weight.
 - Every call ends, and none panics. So your program can say `must terminate` and `must not panic`.
 
-The claims are in cascades.stet, laws.stet, reordering.stet and core/propose.stet, in terms that meaning.stet, refusals.stet, core/rule.stet and core/order.stet define. `stet prove --list-claims` lists them.
+The claims are in cascades.stet, laws.stet, reordering.stet and core/propose.stet, in terms that meaning.stet, refusals.stet, core/rule.stet and core/order.stet define. Those about deadlines are in deadlines.stet, deadline_laws.stet and deadline_reordering.stet, in terms that deadline_terms.stet defines. `stet prove --list-claims` lists them.
 
 ### Where the proofs stop
-- For another type of name, your own `stet prove` or `stet release` has to prove some of the claims again. test/other_names.stet shows that this succeeds for characters, tuples, arrays, nested lists and records. The laws in laws.stet and reordering.stet aren't proved for those, so to rely on one, claim it on a function of your own that calls the package.
+- For another type of name, your own `stet prove` or `stet release` has to prove some of the claims again. test/other_names.stet shows that this succeeds for characters, tuples, arrays, nested lists and records. The laws in laws.stet, reordering.stet and their two counterparts for deadlines aren't proved for those, so to rely on one, claim it on a function of your own that calls the package.
 - They don't say how long a call takes, or that it won't run out of memory.
 - They assume the claims of Stet's standard library, some of which its authors haven't proved, and that a Map's hash table can't affect an answer.
 
 ## What's only tested
-- How small the proposals are, beyond the limits above. The tests compare them with the smallest on networks of ten nodes. On networks of thousands, they check that one starter is enough where a single candidate sets off every node.
-- Which starter `prune` drops when it has a choice.
-- The wording of a `Problem`.
-- Real sizes: test/large.stet runs networks of up to 200,000 nodes. The times above were measured by hand.
+- How small the proposals are, beyond the limits above. The tests compare them with the smallest on networks of ten nodes. On networks of thousands, they check that one starter is enough where a single candidate sets off every node. With deadlines, they check that a chain gets the fewest starters that can be, and set limits on three networks of 1,000 nodes.
+- Which starter `prune` or `prune_on_time` drops when it has a choice.
+- The wording of a `Problem` or a `DeadlineProblem`.
+- That a program which imports the package can be released: test/importer.sh releases and runs the examples above.
+- Real sizes: test/large.stet runs networks of up to 200,000 nodes, or 30,000 with deadlines. The times above were measured by hand.
