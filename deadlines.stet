@@ -101,6 +101,10 @@ pub fn Network.find_starters_on_time(self, targets: [Target<Name>]) -> List<Name
 
   claim if succeeds { result.size <= @sorted_numbers_of(names).size }
 
+  claim if succeeds and @find_starters(names) returns first {
+    if @are_on_time(first, targets) { result == first }
+  }
+
   proof everyone_is_on_time(self, targets)
   @find_starters_on_time_among(@names, targets)
 }
