@@ -155,5 +155,5 @@ The claims are in cascades.stet, laws.stet, reordering.stet and core/propose.ste
 - How small the proposals are, beyond the limits above. The tests compare them with the smallest on networks of ten nodes. On networks of thousands, they check that one starter is enough where a single candidate sets off every node. With deadlines, they check that a chain gets the fewest starters that can be, and set limits on three networks of 1,000 nodes.
 - Which starter `prune` or `prune_on_time` drops when it has a choice.
 - The wording of a `Problem` or a `DeadlineProblem`.
-- That a program which imports the package can be released: test/importer.sh releases and runs the examples above.
+- That a program which imports the package can be released: `sh slow/importer.sh` releases and runs the examples above. It can take over a minute, so `stet test --scripts` doesn't run it.
 - Real sizes: test/large.stet runs networks of up to 200,000 nodes, or 30,000 with deadlines. The times above were measured by hand.

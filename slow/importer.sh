@@ -2,6 +2,7 @@
 # An importer's release uses fewer of the claims than `stet prove` does here. For example, it fails
 # if a `proved require` in this package calls `is_ascending`, or a function that isn't a `spec fn`.
 # So this adds the package to a new program, and releases and runs README.md's examples there.
+# Run it from the package's folder.
 set -eu
 
 package=$PWD
