@@ -16,7 +16,7 @@ import ./core/due {
 import ./core/graph { Graph, Link }
 import ./core/order { has_no_repeats, has_same_members, is_ascending, never_falls }
 import ./core/propose { long_way_is_no_smaller, propose }
-import ./core/prune { prune }
+import ./core/prune { prune, prune_with_volunteers }
 import ./core/rule { are_all_needed, is_in, outcome, reaches, switched_by, weight_from }
 import ./core/spread { gives_weight, is_schedule, shortfall, supporters, switch_rounds }
 import ./core/timed_propose { propose_on_time }
@@ -207,23 +207,38 @@ pub fn Network.find_starters_among(self, candidates: [Name], targets: [Name]) ->
 }
 
 // Drops the starters that aren't needed to reach the targets, and returns the rest in order of
-// name. Where there's a choice, it drops the one that sorts first.
-pub fn Network.prune(self, starters: [Name], targets: [Name]) -> List<Name> fails Problem<Name> {
-  claim succeeds == (@has_all(starters) and @reaches(starters, targets))
-  claim if fails problem { @is_refusal(problem, starters, targets) }
+// name. Where there's a choice, it drops the one that sorts first, but it tries all the others
+// before any volunteer. A volunteer is a starter, whether or not it's listed as one.
+pub fn Network.prune(self, starters: [Name], targets: [Name], volunteers: [Name] = []) -> List<Name>
+    fails Problem<Name> {
+  spec everyone = starters + volunteers
+
+  claim succeeds == (@has_all(everyone) and @reaches(everyone, targets))
+  claim if fails problem { @is_refusal(problem, everyone, targets) }
   claim if succeeds {
-    @is_minimal(result, targets) and result.all(name => starters.has(name))
+    @is_minimal(result, targets) and result.all(name => everyone.has(name))
   }
 
   claim if succeeds { is_ascending(result) }
 
-  // This is all that the laws about pruning need to know of the body.
-  claim if succeeds {
-    @numbered(result) == prune(@graph, @sorted_numbers_of(starters), @sorted_numbers_of(targets))
+  // These are all that the laws about pruning need to know of the body.
+  claim if succeeds and volunteers.is_empty() {
+    numbers = @sorted_numbers_of(starters)
+    wanted = @sorted_numbers_of(targets)
+    prune(@graph, numbers, wanted) returns _ and @numbered(result) == prune(@graph, numbers, wanted)
   }
 
-  (members, goals, _) = @checked_numbers(starters, targets)
-  kept = prune(@graph, members, goals)
+  claim if succeeds {
+    numbers = @sorted_numbers_of(volunteers)
+    rest = without(@sorted_numbers_of(everyone), numbers)
+    @numbered(result) == prune_with_volunteers(@graph, rest, numbers, @sorted_numbers_of(targets))
+  }
+
+  (members, goals, _) = @checked_numbers(starters + volunteers, targets)
+  willing = @sorted_numbers_of(volunteers)
+  others = without(members, willing)
+  proof rule.more_starters(@graph, members, others + willing, goals)
+  kept = prune_with_volunteers(@graph, others, willing, goals)
   names = @names_of(kept)
   proof minimal_by_name(self, names, targets, kept, goals)
   names

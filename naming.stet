@@ -145,6 +145,19 @@ fn Network.sorted_numbers_of(self, names: [Name]) -> List<Size> {
   numbers
 }
 
+// Returns the numbers that aren't left out, in the same order.
+fn without(numbers: [Size], left_out: [Size]) -> List<Size> {
+  claim every number: Size {
+    result.has(number) == (numbers.has(number) and not left_out.has(number))
+  }
+
+  claim if is_ascending(numbers) { is_ascending(result) }
+  claim if left_out.is_empty() { result == numbers }
+
+  unwanted = Set.of(left_out)
+  numbers.filter(number => not unwanted.has(number))
+}
+
 // Returns each node once, in order of name.
 fn distinct_nodes<Name: Key + Ordered + Copy + Owned>(nodes: [Node<Name>]) -> List<Node<Name>>
     fails Problem<Name> {

@@ -21,6 +21,36 @@ pub fn prune(graph: Graph, members: [Size], targets: [Size]) -> List<Size> {
   needed(edit trial, proof_only([]), members, max_halvings)
 }
 
+// Prunes the others beside all the volunteers, and then the volunteers beside the others that stay.
+pub fn prune_with_volunteers(
+  graph: Graph,
+  others: [Size],
+  volunteers: [Size],
+  targets: [Size],
+) -> List<Size> {
+  proved require graph.has_all(others), graph.has_all(volunteers), graph.has_all(targets)
+  proved require every other in others { not volunteers.has(other) }
+  claim every member in result { others.has(member) or volunteers.has(member) }
+  claim if reaches(graph, others + volunteers, targets) { reaches(graph, result, targets) }
+  claim are_all_needed(graph, [], result, targets)
+  claim if is_ascending(others) and is_ascending(volunteers) { is_ascending(result) }
+  claim if volunteers.is_empty() {
+    prune(graph, others, targets) returns _ and result == prune(graph, others, targets)
+  }
+
+  if volunteers.is_empty() { return prune(graph, others, targets) }
+
+  var trial = Trial(graph, targets)
+  persuaded = needed_beside(edit trial, proof_only([]), volunteers, others, max_halvings)
+  helping = needed_beside(edit trial, proof_only([]), persuaded, volunteers, max_halvings)
+  proof halves_are_pruned(graph, [], others, volunteers, targets, persuaded, helping)
+  var kept = persuaded + helping
+  spec unsorted = kept
+  kept.sort()
+  proof rule.minimal_in_any_order(graph, unsorted, kept, targets)
+  kept
+}
+
 // Beside the `base` starters, `kept` does as well as all the members do, and has none to spare.
 pub spec fn is_pruned(
   graph: Graph,

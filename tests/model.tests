@@ -148,9 +148,15 @@ pub fn Sample.too_late(self, starters: [Int], targets: [Target<Int>]) -> List<La
   })
 }
 
-pub fn Sample.pruned_on_time(self, starters: [Int], targets: [Target<Int>]) -> List<Int> {
-  var kept = @names().filter(name => starters.has(name))
-  for name in @names() {
+// Tries the others in order of name, and then the volunteers.
+pub fn Sample.pruned_on_time(
+  self,
+  starters: [Int],
+  targets: [Target<Int>],
+  volunteers: [Int] = [],
+) -> List<Int> {
+  var kept = @names().filter(name => starters.has(name) or volunteers.has(name))
+  for name in kept.sorted_by(each => (volunteers.has(each), each)) {
     others = kept.filter(other => other != name)
     if @is_on_time(others, targets) { kept = others }
   }
