@@ -20,7 +20,7 @@ import ./core/prune { prune, prune_with_volunteers }
 import ./core/rule { are_all_needed, is_in, outcome, reaches, switched_by, weight_from }
 import ./core/spread { gives_weight, is_schedule, shortfall, supporters, switch_rounds }
 import ./core/timed_propose { propose_on_time }
-import ./core/timed_prune { prune_on_time }
+import ./core/timed_prune { prune_on_time, prune_on_time_with_volunteers }
 
 // A node switches once the weight from its switched neighbors is at least its threshold. Its name
 // can be of any type that sorts and can be a Map's key, such as Text or Int.
@@ -228,6 +228,7 @@ pub fn Network.prune(self, starters: [Name], targets: [Name], volunteers: [Name]
     prune(@graph, numbers, wanted) returns _ and @numbered(result) == prune(@graph, numbers, wanted)
   }
 
+  claim if succeeds { everyone.size <= Size.max_items() }
   claim if succeeds {
     numbers = @sorted_numbers_of(volunteers)
     rest = without(@sorted_numbers_of(everyone), numbers)

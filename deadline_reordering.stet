@@ -106,34 +106,48 @@ pub proof fn timed_search_ignores_order<Name: Key + Ordered + Copy + Owned>(
   timed_search_among_ignores_order(network, network.names, network.names, targets_a, targets_b)
 }
 
+// Nor does it matter whether a volunteer is also listed as a starter.
 pub proof fn timed_prune_ignores_order<Name: Key + Ordered + Copy + Owned>(
   network: Network<Name>,
   starters_a: [Name],
   starters_b: [Name],
   targets_a: [Target<Name>],
   targets_b: [Target<Name>],
+  volunteers_a: [Name],
+  volunteers_b: [Name],
 ) {
-  require has_same_members(starters_a, starters_b), has_same_members(targets_a, targets_b)
-  claim if network.prune_on_time(starters_a, targets_a) returns a
-      and network.prune_on_time(starters_b, targets_b) returns b {
+  spec everyone_a = starters_a + volunteers_a
+  spec everyone_b = starters_b + volunteers_b
+
+  require has_same_members(everyone_a, everyone_b), has_same_members(targets_a, targets_b)
+  require has_same_members(volunteers_a, volunteers_b)
+
+  claim if network.prune_on_time(starters_a, targets_a, volunteers_a) returns a
+      and network.prune_on_time(starters_b, targets_b, volunteers_b) returns b {
     identical(a, b)
   }
 
-  claim if network.prune_on_time(starters_a, targets_a) fails Problem(a)
-      and network.prune_on_time(starters_b, targets_b) fails other {
+  claim if network.prune_on_time(starters_a, targets_a, volunteers_a) fails Problem(a)
+      and network.prune_on_time(starters_b, targets_b, volunteers_b) fails other {
     other is Problem(b) and a == b
   }
 
-  claim if network.prune_on_time(starters_a, targets_a) fails DeadlineProblem(a)
-      and network.prune_on_time(starters_b, targets_b) fails DeadlineProblem(b) {
+  claim if network.prune_on_time(starters_a, targets_a, volunteers_a) fails DeadlineProblem(a)
+      and network.prune_on_time(starters_b, targets_b, volunteers_b) fails DeadlineProblem(b) {
     a == b
   }
 
-  claim not (network.prune_on_time(starters_a, targets_a) returns _
-    and network.prune_on_time(starters_b, targets_b) fails _)
+  claim not (network.prune_on_time(starters_a, targets_a, volunteers_a) returns _
+    and network.prune_on_time(starters_b, targets_b, volunteers_b) fails _)
 
-  same_deadline_refusal(network, starters_a, starters_b, targets_a, targets_b)
-  same_verdict(network, starters_a, starters_b, target_names(targets_a), target_names(targets_b))
-  same_numbers(network, starters_a, starters_b)
+  same_deadline_refusal(network, everyone_a, everyone_b, targets_a, targets_b)
+  same_verdict(network, everyone_a, everyone_b, target_names(targets_a), target_names(targets_b))
+  same_numbers(network, volunteers_a, volunteers_b)
   same_dues(network, targets_a, targets_b)
+  prove network.has_all(everyone_a) == network.has_all(everyone_b)
+
+  // Two lists may be too long to join, but then the call doesn't return.
+  if max(everyone_a.size, everyone_b.size) <= Size.max_items() {
+    same_numbers(network, everyone_a, everyone_b)
+  }
 }

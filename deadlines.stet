@@ -162,28 +162,50 @@ pub fn Network.find_starters_on_time_among(
 }
 
 // Tries each starter in order of name, and drops it if every target is still on time. Returns the
-// rest in order of name.
-pub fn Network.prune_on_time(self, starters: [Name], targets: [Target<Name>]) -> List<Name>
-    fails Problem<Name> | DeadlineProblem<Name> {
-  claim succeeds == (@has_all(starters) and @are_on_time(starters, targets))
-  claim if fails DeadlineProblem(problem) { @is_deadline_refusal(problem, starters, targets) }
+// rest in order of name. As in `prune`, volunteers are starters that are tried after all the
+// others.
+pub fn Network.prune_on_time(
+  self,
+  starters: [Name],
+  targets: [Target<Name>],
+  volunteers: [Name] = [],
+) -> List<Name> fails Problem<Name> | DeadlineProblem<Name> {
+  spec everyone = starters + volunteers
+
+  claim succeeds == (@has_all(everyone) and @are_on_time(everyone, targets))
+  claim if fails DeadlineProblem(problem) { @is_deadline_refusal(problem, everyone, targets) }
   claim if fails Problem(problem) {
-    has_valid_deadlines(targets) and @is_refusal(problem, starters, target_names(targets))
+    has_valid_deadlines(targets) and @is_refusal(problem, everyone, target_names(targets))
+  }
+
+  claim if fails Problem(_) {
+    not (@has_all(everyone) and @reaches(everyone, target_names(targets)))
   }
 
   claim if succeeds {
-    @is_minimal_on_time(result, targets) and result.all(name => starters.has(name))
+    @is_minimal_on_time(result, targets) and result.all(name => everyone.has(name))
   }
 
   claim if succeeds { is_ascending(result) }
 
-  // This is all that the law about order needs to know of the body.
-  claim if succeeds {
+  // With no volunteers, it's the plain prune in order of name.
+  claim if succeeds and volunteers.is_empty() {
     @numbered(result) == prune_on_time(@graph, @sorted_numbers_of(starters), @dues_of(targets)).kept
   }
 
-  (members, dues) = @checked_dues(starters, targets)
-  names = @names_of(prune_on_time(@graph, members, dues).kept)
+  // These are all that the law about order needs to know of the body.
+  claim if succeeds { everyone.size <= Size.max_items() }
+  claim if succeeds {
+    numbers = @sorted_numbers_of(volunteers)
+    rest = without(@sorted_numbers_of(everyone), numbers)
+    @numbered(result) == prune_on_time_with_volunteers(@graph, rest, numbers, @dues_of(targets))
+  }
+
+  (members, dues) = @checked_dues(starters + volunteers, targets)
+  willing = @sorted_numbers_of(volunteers)
+  others = without(members, willing)
+  proof more_starters_are_on_time(@graph, members, others + willing, dues)
+  names = @names_of(prune_on_time_with_volunteers(@graph, others, willing, dues))
   proof minimal_on_time_by_name(self, names, targets, dues)
   names
 }

@@ -58,7 +58,7 @@ fn use_all<Name: Key + Ordered + Copy + Owned>(
   proof cascades.search_ignores_order(network, names, names)
 
   // The order of a prune's input.
-  proof cascades.prune_ignores_order(network, names, names, names, names)
+  proof cascades.prune_ignores_order(network, names, names, names, names, names, names)
 
   // The order of a check's input.
   proof cascades.check_ignores_order(network, names, names, targets, targets)
@@ -67,7 +67,7 @@ fn use_all<Name: Key + Ordered + Copy + Owned>(
   proof cascades.timed_search_ignores_order(network, targets, targets)
 
   // The order of a prune's input, with deadlines.
-  proof cascades.timed_prune_ignores_order(network, names, names, targets, targets)
+  proof cascades.timed_prune_ignores_order(network, names, names, targets, targets, names, names)
 
   // A check and a spread.
   proof cascades.check_agrees_with_spread(network, names, targets)

@@ -10,7 +10,7 @@ import ./influence { influences }
 import ./order { has_no_repeats, is_ascending }
 import ./rule { are_all_needed }
 import ./spread { is_schedule, switch_rounds }
-import ./timed_prune { Pruned, prune_on_time }
+import ./timed_prune { pruned_in_order }
 
 // A proposal has 10 s on a network of this size, where one prune can take 5 s.
 const timed_size = 10_000
@@ -110,20 +110,6 @@ fn no_larger_than(
   }
 
   pruned_in_order(graph, rival, dues).kept
-}
-
-// Prunes the members in the order that they're given, and sorts those that stay.
-fn pruned_in_order(graph: Graph, members: [Size], dues: [Due]) -> Pruned {
-  proved require graph.has_all(members), has_no_repeats(members), dues.size == graph.thresholds.size
-  proved require is_on_time(graph, members, dues)
-  claim is_proposal(graph, members, dues, result.kept) and is_ascending(result.kept)
-  claim result.kept.size <= members.size
-
-  var pruned = prune_on_time(graph, members, dues)
-  spec unsorted = pruned.kept
-  pruned.kept.sort()
-  proof due.minimal_in_any_order(graph, unsorted, pruned.kept, dues)
-  pruned
 }
 
 proof fn late_nodes_can_start(

@@ -65,6 +65,39 @@ pub fn prune_on_time(graph: Graph, members: [Size], dues: [Due]) -> Pruned {
   Pruned { kept, cascades }
 }
 
+// Prunes the members in the order that they're given, and sorts those that stay.
+pub fn pruned_in_order(graph: Graph, members: [Size], dues: [Due]) -> Pruned {
+  proved require graph.has_all(members), has_no_repeats(members), dues.size == graph.thresholds.size
+  proved require is_on_time(graph, members, dues)
+  claim is_on_time(graph, result.kept, dues) and has_none_to_spare(graph, result.kept, [], dues)
+  claim result.kept.size <= members.size and every member in result.kept { members.has(member) }
+  claim is_ascending(result.kept)
+
+  var pruned = prune_on_time(graph, members, dues)
+  spec unsorted = pruned.kept
+  pruned.kept.sort()
+  proof due.minimal_in_any_order(graph, unsorted, pruned.kept, dues)
+  pruned
+}
+
+// Tries all the others before any volunteer, and sorts those that stay.
+pub fn prune_on_time_with_volunteers(
+  graph: Graph,
+  others: [Size],
+  volunteers: [Size],
+  dues: [Due],
+) -> List<Size> {
+  proved require graph.has_all(others + volunteers), has_no_repeats(others + volunteers)
+  proved require dues.size == graph.thresholds.size, is_on_time(graph, others + volunteers, dues)
+  claim is_on_time(graph, result, dues) and has_none_to_spare(graph, result, [], dues)
+  claim is_ascending(result) and every member in result { (others + volunteers).has(member) }
+  claim if volunteers.is_empty() and is_ascending(others) {
+    result == prune_on_time(graph, others, dues).kept
+  }
+
+  pruned_in_order(graph, others + volunteers, dues).kept
+}
+
 // A member that was needed beside many others is still needed beside fewer.
 proof fn fewer_others(graph: Graph, kept: [Size], many: [Size], few: [Size], dues: [Due]) {
   require has_none_to_spare(graph, kept, many, dues), every other in few { many.has(other) }
