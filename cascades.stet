@@ -6,18 +6,20 @@ pub module
 must not panic
 
 part deadlines, deadline_laws, deadline_reordering, deadline_terms
-part proofs/deadlines, proofs/deadline_reordering
+part proofs/deadlines, proofs/deadline_reordering, proofs/volunteers
 part laws, meaning, naming, refusals, reordering, proofs/laws, proofs/reordering
 
 import ./core/due {
-  Due, has_none_to_spare, is_on_time, lists_targets, meets_due, more_starters_are_on_time, read_due,
-  read_dues,
+  Due, are_others_needed_in_time, has_none_to_spare, is_on_time, lists_targets, meets_due,
+  more_starters_are_on_time, read_due, read_dues,
 }
 import ./core/graph { Graph, Link }
 import ./core/order { has_no_repeats, has_same_members, is_ascending, never_falls }
 import ./core/propose { long_way_is_no_smaller, propose }
 import ./core/prune { prune, prune_with_volunteers }
-import ./core/rule { are_all_needed, is_in, outcome, reaches, switched_by, weight_from }
+import ./core/rule {
+  are_all_needed, are_others_needed, is_in, outcome, reaches, switched_by, weight_from,
+}
 import ./core/spread { gives_weight, is_schedule, shortfall, supporters, switch_rounds }
 import ./core/timed_propose { propose_on_time }
 import ./core/timed_prune { prune_on_time, prune_on_time_with_volunteers }
@@ -219,6 +221,7 @@ pub fn Network.prune(self, starters: [Name], targets: [Name], volunteers: [Name]
     @is_minimal(result, targets) and result.all(name => everyone.has(name))
   }
 
+  claim if succeeds { @are_worth_persuading(result, volunteers, targets) }
   claim if succeeds { is_ascending(result) }
 
   // These are all that the laws about pruning need to know of the body.
@@ -242,6 +245,7 @@ pub fn Network.prune(self, starters: [Name], targets: [Name], volunteers: [Name]
   kept = prune_with_volunteers(@graph, others, willing, goals)
   names = @names_of(kept)
   proof minimal_by_name(self, names, targets, kept, goals)
+  proof worth_persuading_by_name(self, names, volunteers, targets, willing, goals)
   names
 }
 

@@ -85,6 +85,20 @@ pub spec fn Network.is_minimal_on_time(self, starters: [Name], targets: [Target<
   }
 }
 
+// Whether each starter that has to be persuaded is one without whom the volunteers and the other
+// starters would leave a target late.
+pub spec fn Network.are_worth_persuading_on_time(
+  self,
+  starters: [Name],
+  volunteers: [Name],
+  targets: [Target<Name>],
+) -> Bool {
+  every member in starters {
+    volunteers.has(member)
+      or not @are_on_time(volunteers + starters.filter(other => other != member), targets)
+  }
+}
+
 // A negative deadline is reported first. Otherwise every target is in reach, and the problem lists
 // just those that are late when all the allowed nodes start, with the rounds that they then make.
 pub spec fn Network.is_deadline_refusal(

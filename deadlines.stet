@@ -186,6 +186,7 @@ pub fn Network.prune_on_time(
     @is_minimal_on_time(result, targets) and result.all(name => everyone.has(name))
   }
 
+  claim if succeeds { @are_worth_persuading_on_time(result, volunteers, targets) }
   claim if succeeds { is_ascending(result) }
 
   // With no volunteers, it's the plain prune in order of name.
@@ -207,6 +208,7 @@ pub fn Network.prune_on_time(
   proof more_starters_are_on_time(@graph, members, others + willing, dues)
   names = @names_of(prune_on_time_with_volunteers(@graph, others, willing, dues))
   proof minimal_on_time_by_name(self, names, targets, dues)
+  proof worth_persuading_on_time_by_name(self, names, volunteers, targets, willing, dues)
   names
 }
 

@@ -80,6 +80,20 @@ pub spec fn Network.is_minimal(self, starters: [Name], targets: [Name]) -> Bool 
   }
 }
 
+// Whether each starter that has to be persuaded is one whom the volunteers and the other starters
+// couldn't do without.
+pub spec fn Network.are_worth_persuading(
+  self,
+  starters: [Name],
+  volunteers: [Name],
+  targets: [Name],
+) -> Bool {
+  every member in starters {
+    volunteers.has(member)
+      or not @reaches(volunteers + starters.filter(other => other != member), targets)
+  }
+}
+
 // There's a round 0, no other round is empty, and each is in order with no repeats.
 pub spec fn is_tidy<Name: Key + Ordered + Owned>(rounds: [List<Name>]) -> Bool {
   not rounds.is_empty() and every round, names in rounds {

@@ -68,6 +68,40 @@ pub spec fn has_none_to_spare(graph: Graph, members: [Size], others: [Size], due
   }
 }
 
+// Each member that isn't a volunteer is needed, even beside the volunteers that aren't members.
+pub spec fn are_others_needed_in_time(
+  graph: Graph,
+  members: [Size],
+  volunteers: [Size],
+  dues: [Due],
+) -> Bool {
+  every member in members {
+    volunteers.has(member)
+      or not is_on_time(graph, members.filter(each => each != member) + volunteers, dues)
+  }
+}
+
+// That stays true if the members are reordered, or some volunteers join them.
+pub proof fn others_stay_needed(
+  graph: Graph,
+  before: [Size],
+  after: [Size],
+  volunteers: [Size],
+  dues: [Due],
+) {
+  require are_others_needed_in_time(graph, before, volunteers, dues)
+  require every member in after { before.has(member) or volunteers.has(member) }
+  claim are_others_needed_in_time(graph, after, volunteers, dues)
+
+  prove every member in after {
+    volunteers.has(member)
+      or not is_on_time(graph, after.filter(each => each != member) + volunteers, dues)
+  } by {
+    spec rest = after.filter(each => each != member) + volunteers
+    more_starters_are_on_time(graph, rest, before.filter(each => each != member) + volunteers, dues)
+  }
+}
+
 pub proof fn more_starters_are_on_time(graph: Graph, few: [Size], many: [Size], dues: [Due]) {
   require every starter in few { many.has(starter) }
   claim if is_on_time(graph, few, dues) { is_on_time(graph, many, dues) }

@@ -2,7 +2,7 @@
 
 import ./graph { Graph }
 import ./order { has_no_repeats, is_ascending }
-import ./rule { are_all_needed, is_settled, is_subset, outcome, reaches }
+import ./rule { are_all_needed, are_others_needed, is_settled, is_subset, outcome, reaches }
 import ./trial { Trial }
 
 // How many more times the members can be halved, which limits the recursion's depth. No list has
@@ -33,6 +33,7 @@ pub fn prune_with_volunteers(
   claim every member in result { others.has(member) or volunteers.has(member) }
   claim if reaches(graph, others + volunteers, targets) { reaches(graph, result, targets) }
   claim are_all_needed(graph, [], result, targets)
+  claim are_others_needed(graph, result, volunteers, targets)
   claim if is_ascending(others) and is_ascending(volunteers) { is_ascending(result) }
   claim if volunteers.is_empty() {
     prune(graph, others, targets) returns _ and result == prune(graph, others, targets)
@@ -44,10 +45,12 @@ pub fn prune_with_volunteers(
   persuaded = needed_beside(edit trial, proof_only([]), volunteers, others, max_halvings)
   helping = needed_beside(edit trial, proof_only([]), persuaded, volunteers, max_halvings)
   proof halves_are_pruned(graph, [], others, volunteers, targets, persuaded, helping)
+  spec kept_others = persuaded
   var kept = persuaded + helping
   spec unsorted = kept
   kept.sort()
   proof rule.minimal_in_any_order(graph, unsorted, kept, targets)
+  proof others_stay_needed(graph, kept_others, volunteers, targets, kept)
   kept
 }
 
@@ -150,6 +153,27 @@ proof fn halves_are_pruned(
     // A late member was needed beside the early ones that stayed.
     spec other_late = kept_late.filter(each => each != member)
     rule.more_starters(graph, rest, base + kept_early + other_late, targets)
+  }
+}
+
+// It doesn't matter which volunteers stay, since the others were needed beside all of them.
+proof fn others_stay_needed(
+  graph: Graph,
+  persuaded: [Size],
+  volunteers: [Size],
+  targets: [Size],
+  kept: [Size],
+) {
+  require are_all_needed(graph, volunteers, persuaded, targets)
+  require every member in kept { persuaded.has(member) or volunteers.has(member) }
+  claim are_others_needed(graph, kept, volunteers, targets)
+
+  prove every member in kept {
+    volunteers.has(member)
+      or not reaches(graph, volunteers + kept.filter(each => each != member), targets)
+  } by {
+    spec rest = volunteers + kept.filter(each => each != member)
+    rule.more_starters(graph, rest, volunteers + persuaded.filter(each => each != member), targets)
   }
 }
 

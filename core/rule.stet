@@ -64,6 +64,19 @@ pub spec fn are_all_needed(graph: Graph, others: [Size], members: [Size], target
   }
 }
 
+// Each member that isn't a volunteer is needed, even beside the volunteers that aren't members.
+pub spec fn are_others_needed(
+  graph: Graph,
+  members: [Size],
+  volunteers: [Size],
+  targets: [Size],
+) -> Bool {
+  every member in members {
+    volunteers.has(member)
+      or not reaches(graph, volunteers + members.filter(each => each != member), targets)
+  }
+}
+
 // No node outside the set has its threshold met by it.
 pub spec fn is_settled(graph: Graph, set: [Bool]) -> Bool {
   every node in 0..graph.thresholds.size {

@@ -1,6 +1,8 @@
 // Drops the members of a starting set that its targets don't need in order to be on time.
 
-import ./due { Due, has_none_to_spare, is_on_time, more_starters_are_on_time }
+import ./due {
+  Due, are_others_needed_in_time, has_none_to_spare, is_on_time, more_starters_are_on_time,
+}
 import ./graph { Graph }
 import ./order { has_no_repeats, is_ascending }
 import ./spread
@@ -8,6 +10,11 @@ import ./timetable { Timetable }
 
 // The members that stay, and how many whole cascades were run, which is most of the cost.
 pub data Pruned { kept: List<Size>, cascades: Size }
+
+// Each member that stays was needed beside all those that were tried after it.
+pub spec fn were_needed_in_turn(graph: Graph, members: [Size], kept: [Size], dues: [Due]) -> Bool {
+  every at in 0..=members.size { are_others_needed_in_time(graph, kept, members[at..], dues) }
+}
 
 // Tries each member in turn, and drops it if the rest are still on time. All of `members` together
 // have to be on time.
@@ -17,6 +24,7 @@ pub fn prune_on_time(graph: Graph, members: [Size], dues: [Due]) -> Pruned {
   claim is_on_time(graph, result.kept, dues) and has_none_to_spare(graph, result.kept, [], dues)
   claim result.kept.size <= members.size and every member in result.kept { members.has(member) }
   claim has_no_repeats(result.kept) and (not is_ascending(members) or is_ascending(result.kept))
+  claim were_needed_in_turn(graph, members, result.kept, dues)
 
   var timetable = Timetable(graph, dues, members)
   var kept = List<Size>(), at = 0, streak = 0, cascades = 0
@@ -27,6 +35,7 @@ pub fn prune_on_time(graph: Graph, members: [Size], dues: [Due]) -> Pruned {
     invariant has_no_repeats(kept) and (not is_ascending(members) or is_ascending(kept))
     invariant is_on_time(graph, kept + members[at..], dues)
     invariant has_none_to_spare(graph, kept, members[at..], dues)
+    invariant were_needed_in_turn(graph, members, kept, dues)
     invariant identical(timetable.draft.graph, graph) and timetable.dues == dues
     invariant timetable.is_schedule_of(kept + members[at..])
     decreases (members.size - at, streak)
@@ -56,6 +65,7 @@ pub fn prune_on_time(graph: Graph, members: [Size], dues: [Due]) -> Pruned {
       streak /= 4
     } else {
       proof one_more_needed(graph, kept, members[at..], dues)
+      proof one_more_turn(graph, members, kept, at, dues)
       kept.push(members[at])
       streak = 0
       at = end
@@ -71,12 +81,18 @@ pub fn pruned_in_order(graph: Graph, members: [Size], dues: [Due]) -> Pruned {
   proved require is_on_time(graph, members, dues)
   claim is_on_time(graph, result.kept, dues) and has_none_to_spare(graph, result.kept, [], dues)
   claim result.kept.size <= members.size and every member in result.kept { members.has(member) }
-  claim is_ascending(result.kept)
+  claim is_ascending(result.kept) and were_needed_in_turn(graph, members, result.kept, dues)
 
   var pruned = prune_on_time(graph, members, dues)
   spec unsorted = pruned.kept
   pruned.kept.sort()
   proof due.minimal_in_any_order(graph, unsorted, pruned.kept, dues)
+  prove every at in 0..=members.size {
+    are_others_needed_in_time(graph, pruned.kept, members[at..], dues)
+  } by {
+    due.others_stay_needed(graph, unsorted, pruned.kept, members[at..], dues)
+  }
+
   pruned
 }
 
@@ -90,11 +106,13 @@ pub fn prune_on_time_with_volunteers(
   proved require graph.has_all(others + volunteers), has_no_repeats(others + volunteers)
   proved require dues.size == graph.thresholds.size, is_on_time(graph, others + volunteers, dues)
   claim is_on_time(graph, result, dues) and has_none_to_spare(graph, result, [], dues)
+  claim are_others_needed_in_time(graph, result, volunteers, dues)
   claim is_ascending(result) and every member in result { (others + volunteers).has(member) }
   claim if volunteers.is_empty() and is_ascending(others) {
     result == prune_on_time(graph, others, dues).kept
   }
 
+  prove (others + volunteers)[others.size..] == volunteers
   pruned_in_order(graph, others + volunteers, dues).kept
 }
 
@@ -128,6 +146,23 @@ proof fn one_more_needed(graph: Graph, kept: [Size], untried: [Size], dues: [Due
     } else {
       // An earlier member was needed beside all the untried ones, which included this one.
       more_starters_are_on_time(graph, rest, kept.filter(each => each != member) + untried, dues)
+    }
+  }
+}
+
+proof fn one_more_turn(graph: Graph, members: [Size], kept: [Size], at: Size, dues: [Due]) {
+  require at < members.size, were_needed_in_turn(graph, members, kept, dues)
+  require has_none_to_spare(graph, kept + [members[at]], members[at + 1..], dues)
+  claim were_needed_in_turn(graph, members, kept + [members[at]], dues)
+
+  spec longer = kept + [members[at]]
+  prove every first in 0..=members.size {
+    are_others_needed_in_time(graph, longer, members[first..], dues)
+  } by {
+    if first <= at {
+      due.others_stay_needed(graph, kept, longer, members[first..], dues)
+    } else {
+      fewer_others(graph, longer, members[at + 1..], members[first..], dues)
     }
   }
 }
