@@ -110,6 +110,31 @@ fn is_everyone_on_time(network: Network<Int>, starters: [Int], deadline: Size) -
   rounds.first_items(deadline + 1).sum(names => names.size) == network.names.size
 }
 
+// Every tenth node of a chain volunteers, starting with 5.
+fn check_chain_with_volunteers(size: Size) {
+  network = Network(easy_nodes(size), List.filled_by(size - 1, from => Edge { from, to: from + 1 }))
+  volunteers = network.names.filter(name => name % 10 == 5)
+  pruned = network.prune_on_time(network.names, all_by(network, 9), volunteers)
+  check(pruned == [0] + volunteers, "only a chain's head has to be persuaded")
+  pruned_without_deadlines = network.prune(network.names, network.names, volunteers)
+  check(pruned_without_deadlines == [0], "with time enough, the head needs no volunteers")
+}
+
+fn check_random_with_volunteers(size: Size) {
+  network = random_network(size)
+  volunteers = network.names.filter(name => name % 3 == 0)
+  kept = network.prune(network.names, network.names, volunteers)
+  check(count_switched(network, kept) == size, "those who stay reach everyone")
+  distant = all_by(network, 1_000_000_000)
+  check(network.prune_on_time(network.names, distant, volunteers) == kept, "both prunes agree")
+
+  persuaded = kept.filter(name => name % 3 != 0)
+  for at in 0..persuaded.size by 50 {
+    rest = persuaded[..at] + persuaded[at + 1..] + copy volunteers
+    check(count_switched(network, rest) < size, "nobody is persuaded in vain")
+  }
+}
+
 fn main() {
   check_chain(200_000)
   check_broom(200_000)
@@ -118,4 +143,6 @@ fn main() {
   check_chain_with_deadlines(30_000)
   check_deadline(fractions_network(10_000), 12)
   check_deadline(random_network(10_000), 12)
+  check_chain_with_volunteers(200_000)
+  check_random_with_volunteers(5000)
 }

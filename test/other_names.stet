@@ -28,11 +28,13 @@ fn check_calls<Name: Key + Ordered + Copy + Owned>(first: Name, second: Name) {
   check(network.spread([second]).rounds.map(names => names.size) == [1, 1], "the change spreads")
   check(network.find_starters(network.names) == [first], "one starter is enough")
   check(network.prune(network.names, network.names) == [second], "the first starter is dropped")
+  check(network.prune([second], network.names, [first]) == [first], "the volunteer stays")
 
   targets = [second, first].map(name => Target<Name> { name, deadline: 0 })
   timings = network.check_plan([first], targets).map(verdict => verdict.timing)
   check(timings == [:on_time, :late(none)], "only a starter is on time for round 0")
   check(network.prune_on_time(network.names, targets) == network.names, "both have to stay")
+  check(network.prune_on_time([second], targets, [first]) == network.names, "a volunteer starts")
   check(network.find_starters_on_time(targets) == network.names, "both have to start")
 }
 
