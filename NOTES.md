@@ -2,6 +2,7 @@
 
 ## Open questions about the spec
 - **Does a volunteer stay if the targets don't need it?** No. The ticket on volunteers says to hold on to them, and only tells of dropping the others. But rule 9, which it doesn't name, says that a set pruned for deadlines has no member to spare. The same goes without deadlines, where the spec prunes "the members it didn't need" and README.md promises it. So once all the others have been tried, the volunteers are tried too. That never changes who has to be persuaded, and a caller who wants every volunteer can add them to the answer.
+- **Does "about as long" cover a network whose time depends on the order of its names?** It's taken not to. A prune with volunteers takes as long as it would if their names sorted last. That's far longer than without them if hubs sort last and nearly everyone else volunteers (README.md has times), mostly because each volunteer is tried.
 
 ## Rules that must always hold
 1. A node switches in the first round when the weight from its already switched neighbors meets its threshold, and never sooner or later.
@@ -31,7 +32,7 @@
 - If it has faults of several kinds, they're reported in this order: two thresholds for a node, a negative weight, a negative deadline, an unknown name, targets that are out of reach, and targets that are too late.
 - Pruning tries to drop the starters who haven't volunteered in order of name, and then the volunteers in order of name, with deadlines or without.
 - A volunteer is a starter, whether or not it's also listed as one. A prune is refused just as it would be for the starters and the volunteers together.
-- Pruning with volunteers takes about as long as pruning the same nodes without them.
+- Pruning with volunteers takes about as long as pruning the same nodes without them, apart from the open question above.
 - A deadline may be as large as an Int holds, and a distant one costs no extra time.
 - On 10,000 nodes and 80,000 edges, proposing or pruning for deadlines takes under 10 seconds. Checking a plan takes about as long as a spread.
 - Up to 20,000 nodes, a search may take about as long as the direct search and the long way round together. On a larger network, or if the targets are all that the candidates reach, it takes only as long as the direct search.

@@ -42,7 +42,7 @@ demo/main.stet is a longer example.
 | `network.spread(starters)` | Returns who switches in each round, and each node's fate: it started, it switched and was tipped by these neighbors, or it fell short by this much. Round 0 is the starters. |
 | `network.find_starters(targets)` | Proposes a small starting set that reaches every target. |
 | `network.find_starters_among(candidates, targets)` | Does the same, choosing only from the candidates. |
-| `network.prune(starters, targets)` | Drops the members of your own set that the targets don't need. |
+| `network.prune(starters, targets)` | Drops the members of your own set that the targets don't need. It can favor [volunteers](#volunteers). |
 
 A call fails with a `Problem` if a name isn't a node's, a node has two different thresholds, a weight is negative, or the allowed starters can't reach the targets. Every list of names that you get back is sorted.
 
@@ -84,7 +84,7 @@ fn main() {
 | `network.check_plan(starters, targets)` | Returns a `Verdict` for each distinct target, in order of name: its deadline, its round if it ever switches, and whether it's on time. A plan that misses targets is reported, and not refused. |
 | `network.find_starters_on_time(targets)` | Proposes a small starting set with which every target is on time. It may start a node that would switch anyway, to save time. |
 | `network.find_starters_on_time_among(candidates, targets)` | Does the same, choosing only from the candidates. |
-| `network.prune_on_time(starters, targets)` | Tries each of your starters in order of name, and drops it if every target is still on time. |
+| `network.prune_on_time(starters, targets)` | Tries each of your starters in order of name, and drops it if every target is still on time. It can favor [volunteers](#volunteers). |
 
 A late target's verdict has the weight that it lacked: its threshold, less the weight from neighbors that switched before the deadline's round. With no deadline, that's the shortfall that `spread` gives. With a deadline of 0 there's no amount, since no weight would help.
 
@@ -96,6 +96,33 @@ These calls report the first of these faults that applies. `check_plan` can only
 | `:unknown_node` | `Problem` | The first name in order that isn't a node's. |
 | `:out_of_reach` | `Problem` | Every target that never switches, even if every allowed node starts. |
 | `:too_late` | `DeadlineProblem` | Every target that's late even then, each with the earliest round that it could make. |
+
+## Volunteers
+If some of your starters have volunteered and you'd have to persuade the rest, give the volunteers to `prune` or `prune_on_time` as a last argument. It tries the others first, in order of name, and drops each if the volunteers and the remaining others still reach every target, on time if there are deadlines.
+
+```stet
+import local/cascades { Edge, Network, Node, Target }
+
+fn main() {
+  // The chain a → b → c → d → e, where everyone has to switch by round 2.
+  names: List<Text> = ["a", "b", "c", "d", "e"]
+  nodes = names.map(name => Node<Text> { name, threshold: 1 })
+  edges = List.filled_by(4, at => Edge<Text> { from: names[at], to: names[at + 1] })
+  network = Network(nodes, edges)
+  targets = names.map(name => Target<Text> { name, deadline: 2 })
+
+  Console.print("{network.prune_on_time(names, targets)}")  // ["a", "d"]
+  Console.print("{network.prune_on_time(names, targets, volunteers: ["c"])}")  // ["a", "c"]
+
+  // Without deadlines, either volunteer is enough for e, so nobody has to be persuaded.
+  Console.print("{network.prune(["d", "e"], ["e"])}")  // ["e"]
+  Console.print("{network.prune(["d", "e"], ["e"], volunteers: ["a", "b"])}")  // ["b"]
+}
+```
+
+A volunteer counts as a starter, whether or not you also list it as one, and a call is refused just as it would be for both lists together. The answer is one list of the starters that stay, and may be longer than it would be without volunteers. Proposals don't take volunteers.
+
+**A volunteer that isn't needed is dropped too,** since a pruned set has no member to spare. The volunteers are tried last, in order of name, so that never changes whom you have to persuade. If you want them all to start, add them to the answer.
 
 ## How small a proposal is
 A proposed set has no member to spare. On a network of up to 20,000 distinct nodes, it's also no larger than what the *long way round* leaves: asking for a proposal for every node that the candidates together reach, themselves included, and then pruning that for your targets. For `find_starters`, every node is a candidate. So there, a few targets never take more starters than everything does.
@@ -124,6 +151,8 @@ These times are for deadlines, with every node a target and about eight edges fo
 
 The last was the slowest of a dozen kinds of network at that size, since nearly every starter takes a whole cascade to try. `check_plan` took about as long as `spread`, which was 1 ms for 10,000 nodes.
 
+Volunteers only change the order in which a prune tries the starters, so it takes as long as it would if their names sorted last. On the 10,000 nodes of the first row or of the random network, and on chains and grids, that took from a fifth to about five times as long as without them. A chain of 10,000 with 1,000 volunteers took 3 ms, and one of a million 1.3 s. But the order matters a lot where there are hubs. If they sort last and everyone else volunteers, a quick prune can become a slow one: the last row's kind of network then went from 8 ms to 6 s, and one of 200,000 nodes, where 100,000 volunteers had an edge to one hub, from 0.04 s to 15 s.
+
 ## What's proved
 These are proved for Text and Int names, and for all weights and thresholds.
 - A network is refused only for the faults above, and otherwise has just the nodes and edges that you gave.
@@ -138,7 +167,8 @@ These are proved for Text and Int names, and for all weights and thresholds.
 - A set that's proposed or pruned for deadlines uses only the nodes that you allowed. If you `spread` from it, every target is on time, and without any one member, some target isn't. It's refused only if a deadline is negative, a name is unknown or no such set exists.
 - If the proposal without deadlines is on time, it's the proposal with them. If every target is a candidate, a proposal for deadlines has no more members than there are distinct targets.
 - A call with deadlines reports the first of the four faults above that applies. `too_late` names exactly the targets that are late when every allowed node starts, with the rounds that they then make.
-- The order of the nodes, edges, starters, candidates and targets changes no outcome, check, proposal, pruned set or refusal. Nor does repeating any of them but an edge.
+- With volunteers, all that's said above of a prune holds for the starters and the volunteers together, including when and how it's refused. Without any one member who didn't volunteer, the rest and all the volunteers would miss a target or a deadline. With no volunteers, the answer is that of the plain prune in order of name.
+- The order of the nodes, edges, starters, volunteers, candidates and targets changes no outcome, check, proposal, pruned set or refusal. Nor does repeating any of them but an edge, or listing a volunteer as a starter too.
 - Every list of names that you get back is sorted and has no repeats, as are the keys of `fates`.
 - A `Problem` reports a fault that your input really has, and of several of that kind, the one that sorts first. `out_of_reach` names exactly the targets that are missed.
 - `both_ways` returns your edges, and then the opposite of each with the same weight.
@@ -153,7 +183,7 @@ The claims are in cascades.stet, laws.stet, reordering.stet and core/propose.ste
 
 ## What's only tested
 - How small the proposals are, beyond the limits above. The tests compare them with the smallest on networks of ten nodes. On networks of thousands, they check that one starter is enough where a single candidate sets off every node. With deadlines, they check that a chain gets the fewest starters that can be, and set limits on three networks of 1,000 nodes.
-- Which starter `prune` or `prune_on_time` drops when it has a choice.
+- Which starter `prune` or `prune_on_time` drops when it has a choice among the volunteers, or among the others.
 - The wording of a `Problem` or a `DeadlineProblem`.
 - That a program which imports the package can be released: `sh slow/importer.sh` releases and runs the examples above. It can take over a minute, so `stet test --scripts` doesn't run it.
-- Real sizes: test/large.stet runs networks of up to 200,000 nodes, or 30,000 with deadlines. The times above were measured by hand.
+- Real sizes: test/large.stet runs networks of up to 200,000 nodes, or 30,000 for proposals with deadlines. The times above were measured by hand.
