@@ -167,7 +167,7 @@ These are proved for Text and Int names, and for all weights and thresholds.
 - A set that's proposed or pruned for deadlines uses only the nodes that you allowed. If you `spread` from it, every target is on time, and without any one member, some target isn't. It's refused only if a deadline is negative, a name is unknown or no such set exists.
 - If the proposal without deadlines is on time, it's the proposal with them. If every target is a candidate, a proposal for deadlines has no more members than there are distinct targets.
 - A call with deadlines reports the first of the four faults above that applies. `too_late` names exactly the targets that are late when every allowed node starts, with the rounds that they then make.
-- With volunteers, all that's said above of a prune holds for the starters and the volunteers together, including when and how it's refused. Without any one member who didn't volunteer, the rest and all the volunteers would miss a target or a deadline. With no volunteers, the answer is that of the plain prune in order of name.
+- With volunteers, all that's said above of a prune holds for the starters and the volunteers together, including when and how it's refused. Without any one member who didn't volunteer, the rest and all the volunteers would miss a target or a deadline. With no volunteers, the answer is just that of the pruning code that knows nothing of them.
 - The order of the nodes, edges, starters, volunteers, candidates and targets changes no outcome, check, proposal, pruned set or refusal. Nor does repeating any of them but an edge, or listing a volunteer as a starter too.
 - Every list of names that you get back is sorted and has no repeats, as are the keys of `fates`.
 - A `Problem` reports a fault that your input really has, and of several of that kind, the one that sorts first. `out_of_reach` names exactly the targets that are missed.
