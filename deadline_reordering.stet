@@ -144,7 +144,6 @@ pub proof fn timed_prune_ignores_order<Name: Key + Ordered + Copy + Owned>(
   same_verdict(network, everyone_a, everyone_b, target_names(targets_a), target_names(targets_b))
   same_numbers(network, volunteers_a, volunteers_b)
   same_dues(network, targets_a, targets_b)
-  prove network.has_all(everyone_a) == network.has_all(everyone_b)
 
   // Two lists may be too long to join, but then the call doesn't return.
   if max(everyone_a.size, everyone_b.size) <= Size.max_items() {

@@ -69,7 +69,6 @@ proof fn worth_persuading_on_time_by_name<Name: Key + Ordered + Copy + Owned>(
     spec rest = volunteers + starters.filter(other => other != member)
     spec number = network.number(member)
     spec others = network.numbered(starters).filter(each => each != number)
-    prove network.numbered(starters).has(number)
     prove volunteers.has(member) == willing.has(number)
     rest_by_number(network, starters, volunteers, member)
     on_time_by_name(network, rest, targets, dues)
