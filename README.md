@@ -155,23 +155,32 @@ Volunteers only change the order in which a prune tries the starters, so it take
 
 ## What's proved
 These are proved for Text and Int names, and for all weights and thresholds.
-- A network is refused only for the faults above, and otherwise has just the nodes and edges that you gave.
+
+**Building and spreading**
+- A network is refused only if a node has two thresholds, a weight is negative or an edge has an unknown name. Otherwise it has just the nodes and edges that you gave.
+- `both_ways` returns your edges, and then the opposite of each with the same weight.
 - A node switches in the first round when the weight from already switched neighbors meets its threshold, and `spread` lists it in that round and no other. There's always a round 0, and no other round is empty.
 - `fates` has just the network's nodes. `tipped_by` and `helped_by` name exactly the neighbors whose weight counted, and a shortfall is exact.
-- Adding starters never stops or delays a node.
-- Without deadlines, a proposed or pruned set uses only the nodes that you allowed. If you `spread` from it, every target switches, and without any one member, some target doesn't. It's refused only if a name is unknown or no such set exists.
-- `find_starters` never proposes more starters than there are targets.
-- On up to 20,000 nodes, a proposal without deadlines is no larger than the long way round leaves, and so no larger than the proposal for everything that the candidates reach.
-- The direct search's set only gives way to a strictly smaller one, and never on a larger network.
-- `check_plan` lists each distinct target once, with its earliest deadline and the round in which `spread` lists it. It's on time just if it switches by that deadline, and the weight that it lacked is exact. Adding starters never makes a target late.
-- A set that's proposed or pruned for deadlines uses only the nodes that you allowed. If you `spread` from it, every target is on time, and without any one member, some target isn't. It's refused only if a deadline is negative, a name is unknown or no such set exists.
-- If the proposal without deadlines is on time, it's the proposal with them. If every target is a candidate, a proposal for deadlines has no more members than there are distinct targets.
-- A call with deadlines reports the first of the four faults above that applies. `too_late` names exactly the targets that are late when every allowed node starts, with the rounds that they then make.
-- With volunteers, all that's said above of a prune holds for the starters and the volunteers together, including when and how it's refused. Without any one member who didn't volunteer, the rest and all the volunteers would miss a target or a deadline. With no volunteers, the answer is just that of the pruning code that knows nothing of them.
+- `check_plan` lists each distinct target once, with its earliest deadline and the round in which `spread` lists it. A target is called on time exactly when it switches by that deadline, and the weight that a late one lacked is exact.
+- Adding starters never stops or delays a node, and so never makes a target late.
+
+**Proposing and pruning**
+- A proposed or pruned set uses only the nodes that you allowed: your candidates, or your starters and volunteers.
+- If you `spread` from it, every target switches, by its deadline if it has one. Without any one member, some target doesn't.
+- You're refused a set only if a deadline is negative, a name is unknown or no such set exists.
+- A prune never leaves you to persuade someone whom the volunteers and the others who stay could do without. That needn't be the fewest people to persuade, and can be more than with no volunteers.
+- If every target is a candidate, a proposal has no more members than there are distinct targets.
+- On up to 20,000 nodes, a proposal without deadlines is no larger than the [long way round](#how-small-a-proposal-is) leaves, and so no larger than the proposal for everything that the candidates reach.
+- The long way round only replaces the set that was found directly if it leaves a smaller one, and never on more than 20,000 nodes.
+- If the proposal without deadlines is on time, it's the proposal with them.
+
+**Refusals**
+- A refusal reports a fault that your input really has, and of several of that kind, the one that sorts first. With deadlines, it's the first kind that applies in the [table of failures](#deadlines). One case of this is [only tested](#whats-only-tested).
+- `out_of_reach` names exactly the targets that are missed when every allowed node starts. `too_late` names exactly those that are then late, with the rounds that they make.
+
+**Every call**
 - The order of the nodes, edges, starters, volunteers, candidates and targets changes no outcome, check, proposal, pruned set or refusal. Nor does repeating any of them but an edge, or listing a volunteer as a starter too.
 - Every list of names that you get back is sorted and has no repeats, as are the keys of `fates`.
-- A `Problem` reports a fault that your input really has, and of several of that kind, the one that sorts first. `out_of_reach` names exactly the targets that are missed.
-- `both_ways` returns your edges, and then the opposite of each with the same weight.
 - Every call ends, and none panics. So your program can say `must terminate` and `must not panic`.
 
 The claims are in cascades.stet, laws.stet, reordering.stet and core/propose.stet, in terms that meaning.stet, refusals.stet, core/rule.stet and core/order.stet define. Those about deadlines are in deadlines.stet, deadline_laws.stet and deadline_reordering.stet, in terms that deadline_terms.stet defines. `stet prove --list-claims` lists them.
@@ -183,7 +192,8 @@ The claims are in cascades.stet, laws.stet, reordering.stet and core/propose.ste
 
 ## What's only tested
 - How small the proposals are, beyond the limits above. The tests compare them with the smallest on networks of ten nodes. On networks of thousands, they check that one starter is enough where a single candidate sets off every node. With deadlines, they check that a chain gets the fewest starters that can be, and set limits on three networks of 1,000 nodes.
-- Which starter `prune` or `prune_on_time` drops when it has a choice among the volunteers, or among the others.
+- That a prune goes in order of name when it has a choice of whom to drop, with volunteers or without.
+- That `find_starters_on_time_among` fails with `too_late` when every target is in reach but some can't be on time. It's proved to refuse, but the claims would also allow an `out_of_reach` that names nobody.
 - The wording of a `Problem` or a `DeadlineProblem`.
 - That a program which imports the package can be released: `sh slow/importer.sh` releases and runs the examples above. It can take over a minute, so `stet test --scripts` doesn't run it.
 - Real sizes: test/large.stet runs networks of up to 200,000 nodes, or 30,000 for proposals with deadlines. The times above were measured by hand.
