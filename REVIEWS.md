@@ -34,3 +34,31 @@ None of these is counted as a bug.
 - The claims about a prune with no volunteers compare it with the package's own pruning code, so they don't say which starters stay. That's only tested.
 
 README.md now says both.
+
+## 2027-01-08, a second look, of commit 4b2ea4b
+There are two more bugs, both in the search for starters: one in a proposal's size, and one in its time. No panic or broken rule was found. The code hasn't changed, so the two bugs above are still there.
+
+### What was tried
+This review looked where the one above didn't, through built programs that import the package.
+- Text names: 20,000 calls of all eight kinds on 2,500 random networks, against a new model. The names were empty, blank, long, not ASCII or alike but for case or a NUL, and some weights were near the largest Int. Every spread, check and prune agreed, as did the wording of `too_late`, and every proposal was on time with no member to spare.
+- Eleven other types of name, among them u64, i128, Bool, a Decimal, Moment, Uuid and a record. Each gave the right answers on two nodes, and a program that used them all was released.
+- Sixteen tasks that shared a network got the same proposals as one task did. README.md's examples and the demo run.
+- Dense networks of up to nine million edges, and networks of teams built so that one known starter is enough.
+- A few targets on networks of 100,000 nodes, candidates that leave out the targets, and a different deadline for each of 10,000 targets.
+
+Weights are 1 below.
+
+### Bugs
+1. **A proposal has 700 starters where one candidate sets off the whole network.**
+   - Input: the members 0 to 19,599 form 700 teams of 28 consecutive numbers, and each has an edge to every teammate. The deputy, 19,600, has an edge to every member. The chief, 19,601, has an edge to the deputy and an edge from every member. The chief's threshold is 19,600, and all the others are 1. Call `find_starters_among` with the members and the chief as candidates, and the members as targets.
+   - Right: [19601]. A spread from the chief switches every node by round 2, and pruning the same candidates leaves just the chief. The spec asks for small sets. README.md warns of "several times the smallest", mostly where starters only help in combination, and gives one starter being enough in just this situation as tested.
+   - Seen: 700 starters, one from each team: 0, 28, 56 and so on. It's the same with every node as a target, with the chief named -1, and from `find_starters_on_time_among` for every member by 2. With 600 teams, the proposal is the chief alone.
+   - That network has under 20,000 nodes, and the rule about the long way round does hold on it. Above that size, the chief needs no incoming edges: with 700 teams of 30 and every threshold 1, the members again get 700 starters.
+2. **`find_starters` takes minutes on a group of 3,000 in which everyone knows everyone.**
+   - Input: the nodes 0 to 2,999, each with threshold 1,500 and an edge to every other node. Call `find_starters` for every node, and then for just 0 and 1.
+   - Right: any 1,500 nodes, and then [0, 1], each in seconds at most. Pruning all the nodes finds 1,500 in 0.8 s, and the search for 0 alone takes 0.5 s.
+   - Seen: the right answers, after 162 s and 168 s. Groups of 1,000 and 2,000 took 4 s and 39 s for every node, so the time grows with about the cube of the number of people. README.md does allow a cascade for each starter, but its only time for the long way round is about 1 s, on 20,000 nodes.
+
+### For the owner to decide
+This isn't counted as a bug, since the ticket on deadlines allows it.
+- **A later deadline can cost nearly four times the starters.** Take the nodes 0 to 9,999, each with threshold 2. Start with x = 1, and for each node v from 1 up, four times set x to 48,271 x mod 2,147,483,647 and add an edge to v from v - 1 - (x mod 200), or from 0 if that's negative. The targets are 499, 999 and so on up to 9,999, and the other nodes are the candidates. The proposal has 40 starters by round 1, 148 by round 10 and 81 by round 30, though the first 40 are on time for all three.
